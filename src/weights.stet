@@ -1,0 +1,73 @@
+// Weights in whole grams, and the conversion from a buyer's trimmed band to whole fish.
+
+// A tonne is heavier than any fish on a grader, and keeps the arithmetic exact.
+pub const max_listed_grams = 1_000_000
+
+// Percentages are counted in hundredths, so 66.7% is 6670.
+pub const hundred_percent = 10_000
+
+pub type ListedGrams = Int where 0 <= it <= max_listed_grams
+pub type Percent = Int where 1 <= it <= hundred_percent
+
+// The heaviest listed weight at the lowest yield gives the heaviest edge of a range.
+pub type Grams = Int where 0 <= it <= max_listed_grams * hundred_percent
+
+pub table Unit | grams: Int | places: Int {
+  g            | 1          | 0
+  kg           | 1000       | 3
+}
+
+// Weights as the foreman lists them: from `low` up to, but not including, `end`. A band with no end
+// is open at the top.
+pub data Band { low: ListedGrams, end: ListedGrams?, unit: Unit }
+  where if end is some(limit) { low < limit } else { true }
+
+// Weights of whole fish, with the same kind of limits as a Band. A range is never empty.
+pub data Range { low: Grams, end: Grams? } where if end is some(limit) { low < limit } else { true }
+
+pub spec fn is_in(grams: Int, range: Range) -> Bool {
+  range.low <= grams and if range.end is some(end) { grams < end } else { true }
+}
+
+// Whether a whole fish is inside the band once it's trimmed. Nothing is rounded.
+pub spec fn trims_into(grams: Int, yield: Int, band: Band) -> Bool {
+  trimmed = grams * yield
+  band.low * 10_000 <= trimmed and if band.end is some(end) { trimmed < end * 10_000 } else { true }
+}
+
+// Returns the weight of the lightest whole fish that trims to at least `trimmed`.
+fn lightest_whole(trimmed: ListedGrams, yield: Percent) -> Grams {
+  claim every grams: Int { (result <= grams) == (trimmed * 10_000 <= grams * yield) }
+
+  (trimmed * hundred_percent).ceil_div(yield)
+}
+
+pub fn Band.to_whole(self, yield: Percent) -> Range {
+  // No fish in the range is outside the band, and no fish in the band is left out of the range.
+  claim every grams: Int { is_in(grams, result) == trims_into(grams, yield, self) }
+
+  low = lightest_whole(@low, yield)
+  end = @end else return Range { low, end: none }
+  Range { low, end: lightest_whole(end, yield) }
+}
+
+pub fn Range.contains(self, other: Range) -> Bool {
+  claim if result {
+    every grams: Int {
+      if is_in(grams, other) { is_in(grams, self) }
+    }
+  }
+
+  end = @end else return @low <= other.low
+  @low <= other.low and other.end is some(other_end) and other_end <= end
+}
+
+pub fn Range.ends_by(self, grams: Grams) -> Bool { @end is some(end) and end <= grams }
+
+pub fn Range.overlaps(self, other: Range) -> Bool {
+  claim if not result {
+    every grams: Int { not (is_in(grams, self) and is_in(grams, other)) }
+  }
+
+  not @ends_by(other.low) and not other.ends_by(@low)
+}

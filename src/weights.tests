@@ -1,0 +1,33 @@
+fn band(low: ListedGrams, end: ListedGrams?) -> Band { Band { low, end, unit: :g } }
+fn range(low: Grams, end: Grams?) -> Range { Range { low, end } }
+
+test "a band is converted by its yield" {
+  expect band(1000, 2000).to_whole(5000) == range(2000, 4000)
+  expect band(4000, none).to_whole(8000) == range(5000, none)
+  expect band(0, 1).to_whole(10_000) == range(0, 1)
+}
+
+test "a fish that trims to a fraction of a gram under the band is left out" {
+  // At 66.7%, 1499 g trims to 999.8 g, 2998 g to 1999.7 g and 2999 g to 2000.3 g.
+  expect band(1000, 2000).to_whole(6670) == range(1500, 2999)
+}
+
+test "the heaviest band converts at the lowest yield" {
+  expect band(999_999, 1_000_000).to_whole(1) == range(9_999_990_000, 10_000_000_000)
+}
+
+test "neighboring bands stay neighbors" (yield: Percent) {
+  expect band(1000, 2000).to_whole(yield).end == band(2000, 4000).to_whole(yield).low
+}
+
+test "ranges that only touch don't overlap" {
+  expect not range(1, 3).overlaps(range(3, none))
+  expect range(1, 4).overlaps(range(3, none))
+}
+
+test "only an open range contains an open range" {
+  expect range(1, none).contains(range(1, none))
+  expect range(1, 9).contains(range(1, 9))
+  expect not range(1, 9).contains(range(2, none))
+  expect not range(1, 9).contains(range(0, 9))
+}
