@@ -71,3 +71,39 @@ pub fn Range.overlaps(self, other: Range) -> Bool {
 
   not @ends_by(other.low) and not other.ends_by(@low)
 }
+
+// Returns the nearest weight above `grams` at which one of the ranges begins or ends.
+fn next_edge(ranges: [Range], grams: Grams) -> Grams? {
+  claim if result is some(edge) { edge > grams }
+
+  var nearest: Grams? = none
+  for range in ranges {
+    invariant if nearest is some(found) { found > grams }
+
+    edge = (if range.low > grams { some(range.low) } else { range.end }) else continue
+    if edge > grams { nearest = min(edge, nearest else edge) }
+  }
+
+  nearest
+}
+
+// Cuts all the weights from zero upward at every edge of these ranges, so that each piece is either
+// inside a range or clear of it. The pieces are in order of weight.
+pub fn cut_at_edges(ranges: [Range]) -> List<Range> {
+  claim every grams: Int {
+    if grams >= 0 { result.count(piece => is_in(grams, piece)) == 1 }
+  }
+
+  var pieces = List<Range>(), low: Grams = 0
+  while next_edge(ranges, low) is some(end) {
+    invariant every grams: Int {
+      pieces.count(piece => is_in(grams, piece)) == if 0 <= grams < low { 1 } else { 0 }
+    }
+
+    pieces.push(Range { low, end })
+    low = end
+  }
+
+  pieces.push(Range { low, end: none })
+  pieces
+}

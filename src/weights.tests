@@ -31,3 +31,17 @@ test "only an open range contains an open range" {
   expect not range(1, 9).contains(range(2, none))
   expect not range(1, 9).contains(range(0, 9))
 }
+
+test "overlapping ranges are cut at every edge" {
+  expect cut_at_edges([range(20, none), range(10, 30), range(10, 20)])
+    == [range(0, 10), range(10, 20), range(20, 30), range(30, none)]
+  expect cut_at_edges([]) == [range(0, none)]
+  expect cut_at_edges([range(0, none)]) == [range(0, none)]
+}
+
+test "a piece is inside a range or clear of it" (limits: List<(u8, u8?)>) {
+  ranges = limits.map(((low, width)) => range(low, width.map(grams => Int(low) + grams + 1)))
+  for piece in cut_at_edges(ranges) {
+    expect ranges.all(whole => whole.contains(piece) or not whole.overlaps(piece))
+  }
+}
