@@ -12,9 +12,10 @@ pub type Percent = Int where 1 <= it <= hundred_percent
 // The heaviest listed weight at the lowest yield gives the heaviest edge of a range.
 pub type Grams = Int where 0 <= it <= max_listed_grams * hundred_percent
 
-pub table Unit | grams: Int | places: Int {
-  g            | 1          | 0
-  kg           | 1000       | 3
+// `places` is how many decimals of the unit make a gram.
+pub table Unit | places: Int {
+  g            | 0
+  kg           | 3
 }
 
 // Weights as the foreman lists them: from `low` up to, but not including, `end`. A band with no end
