@@ -1,0 +1,28 @@
+// What the foreman lists for a trip: the grader, the species, the orders and the expected catches.
+import ./weights { Band, ListedGrams, Percent, Range }
+
+// The count includes the chute for leftovers.
+pub type ChuteCount = Int where it >= 2
+
+// Priority 1 is the most urgent.
+pub type Priority = Int where it >= 1
+
+pub data Order {
+  name: Text,
+  buyer: Text,
+  species: Text,
+  trim: Text,
+  yield: Percent,
+  band: Band,
+  priority: Priority,
+}
+
+// A share of the catch, which is spread evenly over the whole weights from `low` up to `end`.
+pub data Catch { species: Text, low: ListedGrams, end: ListedGrams, share: Percent } where low < end
+
+pub data Mix { name: Text, catches: List<Catch> }
+
+// Orders and catches spell each species exactly as `species` does.
+pub data Trip { chutes: ChuteCount, species: List<Text>, orders: List<Order>, mixes: List<Mix> }
+
+pub fn Order.whole_range(self) -> Range { @band.to_whole(@yield) }

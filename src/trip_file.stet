@@ -1,0 +1,198 @@
+// Reads the foreman's file. README.md describes its format.
+import unicode
+import ./notation
+import ./trip { Catch, ChuteCount, Mix, Order, Priority, Trip }
+import ./weights { Band, Percent }
+
+// The line is none if the mistake is something that the file lacks.
+pub data Mistake { line: Int?, message: Text }
+
+// A mistake in the line that's being read.
+type BadLine { message: Text }
+
+type Section = top | species | orders | mix
+
+type Trim { species: Text, name: Text, yield: Percent }
+
+type Reader {
+  section: Section = :top,
+  chutes: ChuteCount? = none,
+  species: List<Text> = [],
+  trims: List<Trim> = [],
+  orders: List<Order> = [],
+  mixes: List<Mix> = [],
+}
+
+fn is_same_name(first: Str, second: Str) -> Bool {
+  unicode.name_key(first) == unicode.name_key(second)
+}
+
+fn read_band(text: Str) -> Band {
+  notation.read_band(text) else fail BadLine {
+    message: "'{text}' isn't a band like 1-2.5 kg, 400-600 g or 4+ kg "
+      + "(lighter limit first, in whole grams, up to 1000 kg)",
+  }
+}
+
+fn read_percent(text: Str) -> Percent {
+  notation.read_percent(text) else fail BadLine {
+    message: "'{text}' isn't a percentage like 66.7% (0.01% to 100%, with up to two decimals)",
+  }
+}
+
+fn read_priority(text: Str) -> Priority {
+  if notation.read_whole_number(text) is some(number) and number >= 1 { return number }
+  fail BadLine { message: "'{text}' isn't a priority (a whole number, where 1 is the most urgent)" }
+}
+
+fn read_chute_count(text: Str) -> ChuteCount {
+  if notation.read_whole_number(text) is some(number) and number >= 2 { return number }
+  fail BadLine { message: "the number of chutes has to be 2 or more, counting the leftovers" }
+}
+
+fn Reader.find_species(self, name: Str) -> Text? {
+  @species.first_where(listed => is_same_name(listed, name))
+}
+
+fn Reader.listed_species(self, name: Str) -> Text {
+  @find_species(name) else fail BadLine { message: "'{name}' isn't listed under [species] above" }
+}
+
+fn Reader.find_trim(self, species: Str, name: Str) -> Trim? {
+  @trims.first_where(trim => trim.species == species and is_same_name(trim.name, name))
+}
+
+fn Reader.read_chutes(edit self, line: Str) {
+  lower = line.lower_ascii()
+  count = lower.strip_prefix("chutes") else fail BadLine {
+    message: "expected the number of chutes, as in 'chutes 6', or a heading such as [species]",
+  }
+
+  if @chutes is not none {
+    fail BadLine { message: "the number of chutes is given twice" }
+  }
+
+  @chutes = read_chute_count(count)
+}
+
+// Returns the species as it was first spelled.
+fn Reader.add_species(edit self, name: Str) -> Text {
+  if @find_species(name) is some(listed) { return listed }
+  @species.push(name)
+  name
+}
+
+fn Reader.read_species(edit self, cells: [Str]) {
+  match cells {
+    [name] => _ = @add_species(name)
+    [name, trim, yield] => {
+      species = @add_species(name)
+      if @find_trim(species, trim) is not none {
+        fail BadLine { message: "{species} already has a yield for {trim}" }
+      }
+
+      @trims.push(Trim { species, name: trim, yield: read_percent(yield) })
+    }
+    else => fail BadLine { message: "expected species | trim | yield, or a species alone" }
+  }
+}
+
+fn Reader.read_order(edit self, cells: [Str]) {
+  [name, buyer, species_name, trim_name, band, priority_text] = cells
+    else fail BadLine { message: "expected order | buyer | species | trim | band | priority" }
+  if @orders.any(order => is_same_name(order.name, name)) {
+    fail BadLine { message: "there's already an order {name}" }
+  }
+
+  species = @listed_species(species_name)
+  trim = @find_trim(species, trim_name)
+    else fail BadLine { message: "{species} has no yield for '{trim_name}' under [species] above" }
+  priority = read_priority(priority_text)
+  @orders.push(Order {
+    name,
+    buyer,
+    species,
+    trim: trim.name,
+    yield: trim.yield,
+    band: read_band(band),
+    priority,
+  })
+}
+
+fn Reader.read_catch(edit self, cells: [Str]) {
+  [species_name, sizes, share] = cells
+    else fail BadLine { message: "expected species | whole weights | share of the catch" }
+  species = @listed_species(species_name)
+  band = read_band(sizes)
+  end = band.end else fail BadLine { message: "a catch needs an upper weight, as in 4-10 kg" }
+  edit mix = @mixes[@mixes.size - 1]
+  mix.catches.push(Catch { species, low: band.low, end, share: read_percent(share) })
+  if mix.catches.sum(part => part.share) > weights.hundred_percent {
+    fail BadLine { message: "the shares of mix {mix.name} add up to more than 100%" }
+  }
+}
+
+fn Reader.start_mix(edit self, name: Str) {
+  // The name becomes a folder's, on a disk that may ignore case.
+  if not unicode.nfc(name).chars.all(c => unicode.is_letter(c) or c is '0'..='9' | '-' | '_') {
+    fail BadLine { message: "a mix's name can only have letters, digits, - and _" }
+  }
+
+  if @mixes.any(mix => is_same_name(mix.name, name)) {
+    fail BadLine { message: "there's already a mix {name}" }
+  }
+
+  @mixes.push(Mix { name, catches: [] })
+  @section = :mix
+}
+
+fn Reader.read_heading(edit self, heading: Str) {
+  match unicode.words(heading) {
+    [word] if is_same_name(word, "species") => @section = :species
+    [word] if is_same_name(word, "orders") => @section = :orders
+    [word, name] if is_same_name(word, "mix") => @start_mix(name)
+    else => fail BadLine {
+      message: "expected [species], [orders] or [mix NAME], with a name of one word",
+    }
+  }
+}
+
+fn Reader.read_line(edit self, raw_line: Str) {
+  spaced = raw_line.replace("\t", " ")
+  line = unicode.trim(spaced)
+
+  // A comment needs its space, or the order #1042 would vanish without a word.
+  if line.is_empty() or line == "#" or line.starts_with("# ") { return }
+  if line.chars.any(c => c.is_unsafe_to_print()) {
+    fail BadLine { message: "the line has a control character" }
+  }
+
+  if line.strip_prefix("[")?.strip_suffix("]") is some(heading) { return @read_heading(heading) }
+
+  cells = line.split('|').map(cell => unicode.trim(cell))
+  if cells.any(cell => cell.is_empty()) { fail BadLine { message: "a column is empty" } }
+  match @section {
+    :top => @read_chutes(line)
+    :species => @read_species(cells)
+    :orders => @read_order(cells)
+    :mix => @read_catch(cells)
+  }
+}
+
+fn lacks(what: Str) -> Mistake { Mistake { line: none, message: "the file lacks {what}" } }
+
+pub fn read(text: Str) -> Trip {
+  var reader = Reader {}
+  for index, line in text.trim_prefix("\u{feff}").lines() {
+    reader.read_line(line) catch e { fail Mistake { line: index + 1, message: e.message } }
+  }
+
+  chutes = reader.chutes else fail lacks("the number of chutes at its top, as in 'chutes 6'")
+  if reader.orders.is_empty() { fail lacks("an order under [orders]") }
+  if reader.mixes.is_empty() { fail lacks("an expected catch, under [mix NAME]") }
+  for mix in reader.mixes {
+    if mix.catches.is_empty() { fail lacks("a catch under [mix {mix.name}]") }
+  }
+
+  Trip { chutes, species: reader.species, orders: reader.orders, mixes: reader.mixes }
+}

@@ -1,0 +1,79 @@
+const valid = """
+  chutes 4
+  [species]
+  Blåkveite | H&G | 80%
+  tusk
+  [orders]
+  #1042 | Fisk & Sønn | BLÅKVEITE | h&g | 1-2,5 kg | 2
+  # A comment.
+  [mix vår]
+  blåkveite | 1-4 kg | 60%
+  """
+
+// Returns the mistake as "line: message".
+fn mistake_in(text: Str) -> Text {
+  _ = read(text) catch e { return "{e.line else 0}: {e.message}" }
+  "none"
+}
+
+test "a file is read, with each name spelled as it was first listed" {
+  order = Order {
+    name: "#1042",
+    buyer: "Fisk & Sønn",
+    species: "Blåkveite",
+    trim: "H&G",
+    yield: 8000,
+    band: Band { low: 1000, end: 2500, unit: :kg },
+    priority: 2,
+  }
+
+  mix = Mix {
+    name: "vår",
+    catches: [Catch { species: "Blåkveite", low: 1000, end: 4000, share: 6000 }],
+  }
+
+  expect read(valid)
+    == Trip { chutes: 4, species: ["Blåkveite", "tusk"], orders: [order], mixes: [mix] }
+}
+
+test "a file from Windows, with tabs, reads the same" {
+  expect read("\u{feff}" + valid.replace("\n", "\r\n").replace(" |", "\t|")) == read(valid)
+}
+
+test "a mistake is reported with its line" {
+  (good, bad, expected) = each(
+    ("chutes 4", "chutes 1", "1: the number of chutes has to be 2 or more"),
+    ("chutes 4", "chutes many", "1: the number of chutes has to be 2 or more"),
+    ("chutes 4", "chutes 4\nchutes 5", "2: the number of chutes is given twice"),
+    ("[species]", "species", "2: expected the number of chutes"),
+    ("[species]", "[fish]", "2: expected [species], [orders] or [mix NAME]"),
+    ("80%", "0.8", "3: '0.8' isn't a percentage"),
+    ("tusk", "tusk | H&G", "4: expected species | trim | yield"),
+    ("tusk", "blåkveite | h&g | 70%", "4: Blåkveite already has a yield for h&g"),
+    ("tusk", "tu\u{1b}sk", "4: the line has a control character"),
+    ("Fisk & Sønn", "", "6: a column is empty"),
+    ("BLÅKVEITE", "cod", "6: 'cod' isn't listed under [species] above"),
+    ("BLÅKVEITE", "tusk", "6: tusk has no yield for 'h&g'"),
+    ("1-2,5 kg", "3-2 kg", "6: '3-2 kg' isn't a band"),
+    ("kg | 2", "kg | 0", "6: '0' isn't a priority"),
+    ("kg | 2", "kg", "6: expected order | buyer"),
+    ("# A comment.", "#1042 | B | tusk | H&G | 1-2 kg | 1", "7: there's already an order #1042"),
+    ("vår", "../up", "8: a mix's name can only have"),
+    ("1-4 kg", "4+ kg", "9: a catch needs an upper weight"),
+    (" | 60%", "", "9: expected species | whole weights"),
+    ("60%", "60%\ntusk | 1-2 kg | 40.01%", "10: the shares of mix vår add up to more than 100%"),
+    ("60%", "60%\n[mix VÅR]", "10: there's already a mix VÅR"),
+    ("60%", "60%\n[mix høst]", "0: the file lacks a catch under [mix høst]"),
+    ("chutes 4", "", "0: the file lacks the number of chutes"),
+    ("#1042", "# 1042", "0: the file lacks an order"),
+    ("[mix vår]\n", "# ", "0: the file lacks an expected catch"),
+  )
+  expect mistake_in(valid.replace(good, bad)).first_bytes(expected.size) == expected
+}
+
+test "a damaged file is read or refused, without a crash" (position: u16, new_byte: u8?) {
+  var input = copy valid.bytes
+  index = Int(position) % input.size
+  if new_byte is some(byte) { input[index] = byte } else { input.truncate(index) }
+  _ = mistake_in(input.utf8_lossy())
+}
