@@ -1,0 +1,26 @@
+// How much of an expected catch falls in a range of weights.
+import ./trip { Catch, Mix }
+import ./weights { Range }
+
+// Amounts are counted in tiny parts of the catch, so that they add up exactly. Most round widths
+// divide this number, which keeps equal amounts equal.
+const parts_per_hundredth = 720_720 * 10_000
+const whole_catch = weights.hundred_percent * parts_per_hundredth
+
+fn amount_in(part: Catch, range: Range) -> Int {
+  low = max(part.low, range.low)
+  end = min(part.end, range.end else part.end)
+  per_gram = part.share * parts_per_hundredth / (part.end - part.low)
+  if low < end { (end - low) * per_gram } else { 0 }
+}
+
+pub fn amount(mix: Mix, species: Str, range: Range) -> Int {
+  mix.catches.sum(part => if part.species == species { amount_in(part, range) } else { 0 })
+}
+
+// Gives an amount as a percentage of the catch. Only nothing at all is shown as 0%.
+pub fn share_text(parts: Int) -> Text {
+  if parts == 0 { return "0%" }
+  tenths = (parts * 1000 + whole_catch / 2) / whole_catch
+  if tenths == 0 { "<0.1%" } else { "{tenths / 10}.{tenths % 10}%" }
+}

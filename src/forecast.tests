@@ -1,0 +1,26 @@
+fn share(species: Str, low: weights.Grams, end: weights.Grams?) -> Text {
+  mix = Mix {
+    name: "winter",
+    catches: [
+      Catch { species: "cod", low: 1000, end: 3000, share: 4000 },
+      Catch { species: "cod", low: 2000, end: 3700, share: 1700 },
+      Catch { species: "ling", low: 0, end: 1_000_000, share: 1 },
+    ],
+  }
+
+  share_text(amount(mix, species, Range { low, end }))
+}
+
+test "a share is spread evenly over its weights, and overlapping shares add up" {
+  expect share("cod", 0, none) == "57.0%"
+  expect share("cod", 0, 1500) == "10.0%"
+  expect share("cod", 2500, 3100) == "16.0%"
+}
+
+test "nothing is expected of other species or weights" {
+  expect share("cod", 0, 1000) == "0%"
+  expect share("cod", 3700, none) == "0%"
+  expect share("saithe", 0, none) == "0%"
+}
+
+test "one gram of the thinnest catch still counts" { expect share("ling", 5, 6) == "<0.1%" }
