@@ -1,0 +1,69 @@
+// Trips for the tests of several modules.
+import ./trip { Catch, Mix, Order, Trip }
+import ./trip_file
+import ./weights { Band }
+
+// Both species yield 100% as "round". The catch is 60% cod and 30% ling, from 0 to 6 kg.
+pub fn trip_with(chutes: Int, orders: [Str]) -> Trip {
+  trip_file.read("""
+    chutes {chutes}
+    [species]
+    cod | round | 100%
+    cod | H&G | 50%
+    ling | round | 100%
+    [orders]
+    {orders.join("\n")}
+    [mix test]
+    cod | 0-6 kg | 60%
+    ling | 0-6 kg | 30%
+    """)
+}
+
+// Generated trips have tiny fish, so that bands overlap often and a model can try every setup. No
+// band or catch has an edge above this weight.
+pub const heaviest_edge = 10
+
+type Low = Int where 0 <= it <= 4
+type Width = Int where 1 <= it <= 4
+type Level = Int where 1 <= it <= 3
+type Chutes = Int where 2 <= it <= 5
+
+pub type SmallOrder { is_ling: Bool, is_trimmed: Bool, low: Low, width: Width?, priority: Level }
+pub type SmallCatch { is_ling: Bool, low: Low, width: Width, tens: Level }
+type SmallOrders = List<SmallOrder> where it.size <= 7
+
+pub type SmallTrip { chutes: Chutes, orders: SmallOrders, catches: [SmallCatch; 3] }
+
+fn species(is_ling: Bool) -> Text {
+  if is_ling { "ling" } else { "cod" }
+}
+
+pub fn SmallTrip.trip(self) -> Trip {
+  var orders = List<Order>()
+  for index, order in @orders {
+    orders.push(Order {
+      name: "O{index}",
+      buyer: "Buyer",
+      species: species(order.is_ling),
+      trim: if order.is_trimmed { "H&G" } else { "round" },
+      yield: if order.is_trimmed { 8000 } else { 10_000 },
+      band: Band { low: order.low, end: order.width.map(width => order.low + width), unit: :g },
+      priority: order.priority,
+    })
+  }
+
+  catches = @catches.map(part => Catch {
+    species: species(part.is_ling),
+    low: part.low,
+    end: part.low + part.width,
+    share: part.tens * 1000,
+  })
+
+  Trip { chutes: @chutes, species: ["cod", "ling"], orders, mixes: [Mix { name: "test", catches }] }
+}
+
+// Whether the buyer would accept this whole fish, worked out without the program's conversion.
+pub fn accepts(order: Order, species_name: Str, grams: Int) -> Bool {
+  trimmed = grams * order.yield / 10_000
+  order.species == species_name and order.band.low <= trimmed < (order.band.end else trimmed + 1)
+}

@@ -1,0 +1,116 @@
+import ./notation
+import ./samples { SmallTrip, accepts, heaviest_edge, trip_with }
+
+fn chosen(chutes: Int, orders: [Str]) -> Text {
+  trip = trip_with(10, orders)
+  spans = best_spans(trip, trip.mixes[0], chutes)
+  spans.map(span => "{span.species} {notation.range_text(span.range)}").join(", ")
+}
+
+test "overlaps are cut up, and merged again under the broader grade as chutes run short" {
+  orders = [
+    "A | x | cod | round | 1-2 kg | 1",
+    "B | x | cod | round | 1-4 kg | 1",
+    "C | x | ling | round | 1+ kg | 1",
+  ]
+  expect chosen(9, orders) == "cod 1000 to 1999 g, cod 2000 to 3999 g, ling 1000 g and up"
+  expect chosen(2, orders) == "cod 1000 to 3999 g, ling 1000 g and up"
+  expect chosen(1, orders) == "cod 1000 to 3999 g"
+  expect chosen(0, orders) == ""
+}
+
+test "neighbors aren't merged without a grade that contains both" {
+  orders = ["A | x | cod | round | 1-2 kg | 1", "B | x | cod | round | 2-4 kg | 1"]
+  expect chosen(1, orders) == "cod 2000 to 3999 g"
+}
+
+test "an urgent narrow grade isn't merged away for a broader one" {
+  orders = ["A | x | cod | round | 1-4 kg | 2", "B | x | cod | round | 1-2 kg | 1"]
+  expect chosen(1, orders) == "cod 1000 to 1999 g"
+}
+
+test "fish that aren't expected only get a spare chute" {
+  orders = ["A | x | cod | round | 7+ kg | 1", "B | x | ling | round | 1-2 kg | 2"]
+  expect chosen(1, orders) == "ling 1000 to 1999 g"
+  expect chosen(2, orders) == "cod 7000 g and up, ling 1000 to 1999 g"
+}
+
+test "a tie goes to the order that's listed first" {
+  (light, heavy) = ("A | x | cod | round | 1-2 kg | 1", "B | x | cod | round | 3-4 kg | 1")
+  expect chosen(1, [light, heavy]) == "cod 1000 to 1999 g"
+  expect chosen(1, [heavy, light]) == "cod 3000 to 3999 g"
+}
+
+// The model follows README.md's "How chutes are given out", one gram at a time. It tries every
+// range, and not only those that end at a band's edge.
+type ModelChute { species: Text, first: Int, last: Int }
+
+fn ModelChute.suits(self, order: trip.Order) -> Bool {
+  accepts(order, @species, @first) and accepts(order, @species, @last)
+}
+
+fn ModelChute.fish(self, mix: Mix) -> Int {
+  var fish = 0
+  for part in mix.catches {
+    for grams in @first..=@last {
+      if part.species == @species and part.low <= grams < part.end {
+        fish += part.share * 12 / (part.end - part.low)
+      }
+    }
+  }
+
+  fish
+}
+
+fn model_score(trip: Trip, chutes: [ModelChute]) -> List<Int> {
+  var main = List<Int>(), shared = List<Int>()
+  mix = trip.mixes[0]
+  for priority in 1..=3 {
+    orders = trip.orders.filter(order => order.priority == priority)
+    first_call = chutes.filter(
+      chute => orders.any(order => chute.suits(order))
+        and not trip.orders.any(order => order.priority < priority and chute.suits(order))
+    )
+    main.push(first_call.sum(chute => chute.fish(mix)))
+    main.push(
+      orders.count(order => chutes.any(chute => chute.suits(order) and chute.fish(mix) > 0))
+    )
+    shared.push(chutes.sum(chute => chute.fish(mix) * orders.count(order => chute.suits(order))))
+  }
+
+  main + shared
+}
+
+fn model_best(trip: Trip, taken: [ModelChute], candidates: [ModelChute]) -> List<Int> {
+  var best = model_score(trip, taken)
+  if taken.size == trip.chutes - 1 { return best }
+  for index, chute in candidates {
+    if taken.any(other => other.species == chute.species and other.last >= chute.first) { continue }
+    score = model_best(trip, taken + [chute], candidates[index + 1..])
+    if score > best { best = score }
+  }
+
+  best
+}
+
+test "no setup at all does better" (small: SmallTrip) {
+  set_time_limit(120s)
+  trip = small.trip()
+  var candidates = List<ModelChute>()
+  for species in trip.species {
+    for first in 0..=heaviest_edge {
+      for last in first..=heaviest_edge {
+        chute = ModelChute { species, first, last }
+        if trip.orders.any(order => chute.suits(order)) { candidates.push(chute) }
+      }
+    }
+  }
+
+  found = best_spans(trip, trip.mixes[0], trip.chutes - 1).map(span => ModelChute {
+    species: span.species,
+    first: span.range.low,
+    last: (span.range.end else heaviest_edge + 1) - 1,
+  })
+
+  expect model_score(trip, found) == model_best(trip, [], candidates)
+}
