@@ -129,7 +129,7 @@ fn give_chute(
 pub fn best_spans(trip: Trip, mix: Mix, chutes: Int) -> List<Span> {
   require chutes >= 0
 
-  ranked = trip.orders.sorted_by(order => order.priority)
+  ranked = trip.ranked_orders()
   ranking = Ranking(ranked.map(order => order.priority))
   wanted = ranked.map(order => Span { species: order.species, range: order.whole_range() })
   pieces = cut_into_pieces(trip.species, wanted, mix)

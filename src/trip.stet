@@ -26,3 +26,6 @@ pub data Mix { name: Text, catches: List<Catch> }
 pub data Trip { chutes: ChuteCount, species: List<Text>, orders: List<Order>, mixes: List<Mix> }
 
 pub fn Order.whole_range(self) -> Range { @band.to_whole(@yield) }
+
+// Returns the orders by priority, and then as they're listed.
+pub fn Trip.ranked_orders(self) -> List<Order> { @orders.sorted_by(order => order.priority) }

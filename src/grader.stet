@@ -1,0 +1,96 @@
+// The grader as it's set up for one catch mix: what each chute takes, and which labels it carries.
+import ./search { Span }
+import ./trip { ChuteCount, Order, Trip }
+import ./weights { Range, is_in, trims_into }
+
+// The crew fills the orders in `labels` from first to last.
+pub data Chute { number: Int, species: Text, range: Range, labels: List<Order> }
+
+// One line of the grader's program for a species.
+pub data Setting { range: Range, chute: Int }
+
+// Whether the buyer accepts this whole fish once it's trimmed.
+spec fn accepts(order: Order, species: Str, grams: Int) -> Bool {
+  order.species == species and trims_into(grams, order.yield, order.band)
+}
+
+spec fn has_true_labels(chute: Chute) -> Bool {
+  every order in chute.labels {
+    every grams: Int {
+      if is_in(grams, chute.range) { accepts(order, chute.species, grams) }
+    }
+  }
+}
+
+// `chutes` has those that take fish for orders. The leftovers go to the grader's last chute, and
+// any in between are unused.
+pub type Grader { pub readonly chutes: List<Chute>, pub readonly leftovers: ChuteCount }
+  claim @chutes.size < @leftovers
+  claim every index, chute in @chutes { chute.number == index + 1 and has_true_labels(chute) }
+
+fn Chute.new(number: Int, span: Span, orders: [Order]) -> Chute {
+  claim result.number == number and has_true_labels(result)
+
+  labels = orders.filter(order => {
+    order.species == span.species and order.whole_range().contains(span.range)
+  })
+
+  Chute { number, species: span.species, range: span.range, labels }
+}
+
+pub fn Chute.takes_from(self, species: Str, range: Range) -> Bool {
+  @species == species and @range.overlaps(range)
+}
+
+// The labels are worked out here from the orders, so a slip in the search can't mislabel a chute.
+pub fn Grader.new(trip: Trip, spans: [Span]) -> Grader {
+  require spans.size < trip.chutes
+  claim result.leftovers == trip.chutes
+
+  ranked = trip.ranked_orders()
+  var chutes = List<Chute>()
+  for span in spans {
+    chute = Chute(chutes.size + 1, span, ranked)
+    if chute.labels.is_empty() { panic("the search chose a range that no grade contains") }
+    if chutes.any(other => other.takes_from(span.species, span.range)) {
+      panic("the search chose ranges that overlap")
+    }
+
+    chutes.push(chute)
+  }
+
+  Grader { chutes, leftovers: trip.chutes }
+}
+
+// Returns where each weight of a species goes, from the lightest to the heaviest.
+pub fn Grader.settings(self, species: Str) -> List<Setting> {
+  // Every weight goes to exactly one chute, which the grader has.
+  claim every grams: Int {
+    if grams >= 0 { result.count(setting => is_in(grams, setting.range)) == 1 }
+  }
+
+  claim every setting in result {
+    setting.chute == @leftovers or 1 <= setting.chute <= @chutes.size
+  }
+
+  // No buyer gets a fish of the wrong species or size.
+  claim every setting in result {
+    every chute in @chutes {
+      every order in chute.labels {
+        every grams: Int {
+          if chute.number == setting.chute and is_in(grams, setting.range) {
+            accepts(order, species, grams)
+          }
+        }
+      }
+    }
+  }
+
+  ranges = @chutes.filter(chute => chute.species == species).map(chute => chute.range)
+  weights.cut_at_edges(ranges).map(range => Setting { range, chute: @chute_for(species, range) })
+}
+
+fn Grader.chute_for(self, species: Str, range: Range) -> Int {
+  found = @chutes.first_where(chute => chute.species == species and chute.range.contains(range))
+  found?.number else @leftovers
+}
