@@ -153,6 +153,7 @@ pub fn best_spans(trip: Trip, mix: Mix, chutes: Int) -> List<Span> {
   }
 
   finished = decided[pieces.size].values()
-  best = finished.max_by(draft => draft.score) else panic("a draft with no chutes always finishes")
+  best = finished.max_by(draft => (draft.score, -draft.spans.size))
+    else panic("a draft with no chutes always finishes")
   best.spans
 }

@@ -114,3 +114,9 @@ test "no setup at all does better" (small: SmallTrip) {
 
   expect model_score(trip, found) == model_best(trip, [], candidates)
 }
+
+test "a spare chute isn't used for a cut that helps nobody" {
+  orders = ["A | x | cod | round | 1-4 kg | 1", "B | x | cod | round | 2-3 kg | 2"]
+  expect chosen(2, orders) == "cod 1000 to 3999 g"
+  expect chosen(3, orders) == "cod 1000 to 1999 g, cod 2000 to 2999 g, cod 3000 to 3999 g"
+}
