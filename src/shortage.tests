@@ -1,0 +1,65 @@
+import ./forecast
+import ./samples { SmallTrip, trip_with }
+
+fn best_grader(trip: Trip) -> Grader {
+  Grader(trip, search.best_spans(trip, trip.mixes[0], trip.chutes - 1))
+}
+
+fn unserved_in(trip: Trip) -> List<Unserved> {
+  find_unserved(trip, trip.mixes[0], best_grader(trip))
+}
+
+// Returns a line for each unserved order, with its rival chutes and who got the last chute.
+fn explained(chutes: Int, orders: [Str]) -> List<Text> {
+  unserved_in(trip_with(chutes, orders)).map(unserved => {
+    rivals = unserved.rivals.map(chute => "{chute.number}").join(" ")
+    last = unserved.last_served.map(order => order.name).join(" ")
+    "{unserved.order.name}: rivals ({rivals}), last ({last})"
+  })
+}
+
+test "an order that finds no chute is displaced by the one that got the last" {
+  orders = [
+    "A | x | cod | round | 1-2 kg | 1",
+    "B | x | cod | round | 3-4 kg | 2",
+    "C | x | ling | round | 1-4 kg | 3",
+  ]
+  expect explained(2, orders) == ["B: rivals (), last (A)", "C: rivals (), last (A)"]
+  expect explained(3, orders) == ["C: rivals (), last (B)"]
+  expect explained(4, orders) == []
+}
+
+test "an order inside a broader grade is displaced by it, even with one chute unused" {
+  orders = ["A | x | cod | round | 1-4 kg | 1", "B | x | cod | round | 2-3 kg | 2"]
+  expect explained(3, orders) == ["B: rivals (1), last ()"]
+}
+
+test "a chute that was cut off for an order counts as that order's" {
+  orders = [
+    "A | x | cod | round | 1-4 kg | 1",
+    "B | x | cod | round | 1-2 kg | 2",
+    "C | x | ling | round | 1-4 kg | 3",
+  ]
+  expect explained(3, orders) == ["C: rivals (), last (B)"]
+}
+
+test "whatever is blamed really has a chute" (small: SmallTrip) {
+  grader = best_grader(small.trip())
+  for unserved in unserved_in(small.trip()) {
+    expect unserved.last_served.all(order => not chutes_for(grader, order).is_empty())
+    expect unserved.rivals.all(chute => not chute.labels.has(unserved.order))
+  }
+}
+
+test "an expected order isn't left for the leftovers while a less urgent one has first call" (
+  small: SmallTrip,
+) {
+  trip = small.trip()
+  for unserved in unserved_in(trip) {
+    order = unserved.order
+    if unserved.rivals.is_empty()
+        and forecast.amount(trip.mixes[0], order.species, order.whole_range()) > 0 {
+      expect best_grader(trip).chutes.all(chute => chute.labels[0].priority <= order.priority)
+    }
+  }
+}
