@@ -18,6 +18,11 @@ pub fn amount(mix: Mix, species: Str, range: Range) -> Int {
   mix.catches.sum(part => if part.species == species { amount_in(part, range) } else { 0 })
 }
 
+// Returns the amount that the mix's shares leave over.
+pub fn unlisted(mix: Mix) -> Int {
+  whole_catch - mix.catches.sum(part => part.share) * parts_per_hundredth
+}
+
 // Gives an amount as a percentage of the catch. Only nothing at all is shown as 0%.
 pub fn share_text(parts: Int) -> Text {
   if parts == 0 { return "0%" }

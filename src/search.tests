@@ -120,3 +120,8 @@ test "a spare chute isn't used for a cut that helps nobody" {
   expect chosen(2, orders) == "cod 1000 to 3999 g"
   expect chosen(3, orders) == "cod 1000 to 1999 g, cod 2000 to 2999 g, cod 3000 to 3999 g"
 }
+
+test "a range gives up weights that aren't expected, if that serves another order" {
+  orders = ["A | x | cod | round | 4+ kg | 1", "B | x | cod | round | 3-6 kg | 2"]
+  expect chosen(1, orders) == "cod 4000 to 5999 g"
+}

@@ -1,4 +1,5 @@
 // What the foreman lists for a trip: the grader, the species, the orders and the expected catches.
+import ./notation
 import ./weights { Band, ListedGrams, Percent, Range }
 
 // The count includes the chute for leftovers.
@@ -26,6 +27,8 @@ pub data Mix { name: Text, catches: List<Catch> }
 pub data Trip { chutes: ChuteCount, species: List<Text>, orders: List<Order>, mixes: List<Mix> }
 
 pub fn Order.whole_range(self) -> Range { @band.to_whole(@yield) }
+
+pub fn Order.product(self) -> Text { "{@species} {@trim} {notation.band_text(@band)}" }
 
 // Returns the orders by priority, and then as they're listed.
 pub fn Trip.ranked_orders(self) -> List<Order> { @orders.sorted_by(order => order.priority) }
