@@ -23,7 +23,7 @@ fn with_tool(scene: fn()) {
 
 test "the overview has the settings, the orders and what displaced the unserved" with scenarios {
   expected = """
-    MIX winter
+    MIX winter, setup B02C89
 
     GRADER SETTINGS
     Species      Whole weight    Chute  Catch  Packed for

@@ -7,6 +7,9 @@ import ./setup { Setup }
 import ./shortage { Unserved }
 import ./trip { Order }
 
+// Stands for the species that the foreman didn't list.
+pub const other_species = "(any other)"
+
 const legend = """
   Shares are of the expected catch. First: the order has first call on these fish. Later: it gets
   them once the orders ahead of it on the chute are filled. Missed: in its band, but sent elsewhere.
@@ -31,7 +34,7 @@ fn settings_table(setup: Setup) -> Text {
   }
 
   rows.push([
-    "(any other)",
+    other_species,
     "0 g and up",
     "{grader.leftovers}",
     share_text(forecast.unlisted(setup.mix)),
@@ -116,7 +119,7 @@ pub fn text(setup: Setup) -> Text {
   }
 
   [
-    "MIX {setup.mix.name}\n",
+    "MIX {setup.mix.name}, setup {setup.code}\n",
     "GRADER SETTINGS\n{settings_table(setup)}{unused_chutes(setup)}",
     "ORDERS\n{orders_table(setup)}{legend}\n",
     ending,
