@@ -1,7 +1,8 @@
-// Reads the foreman's file, and prints a grader setup for each of its catch mixes.
+// Reads the foreman's file, and prints and saves a grader setup for each of its catch mixes.
 import cli
 import io
 import system
+import ./folder
 import ./overview
 import ./setup { Setup }
 import ./trip { Trip }
@@ -10,14 +11,16 @@ import ./trip_file
 // Turns buyers' size grades into settings for a fish grader's chutes.
 data Options {
   file: cli.File,  // the chutes, species, orders and catch mixes
+  out: cli.File?,  // save the settings, cards and labels here, in a folder for each mix
 }
 
-Options is cli.Cli { file as "FILE" }
+Options is cli.Cli { file as "FILE", out as "-o --out FOLDER" }
 
 type Failure { exit_code: u8, message: Text }
 
 const bad_file = 1
 const cannot_start = 2
+const cannot_save = 3
 
 fn read_trip(file: cli.File) -> Trip {
   text = io.read_text(file.path()) catch e {
@@ -30,9 +33,21 @@ fn read_trip(file: cli.File) -> Trip {
   }
 }
 
+fn save(out: cli.File, setups: [Setup], source: cli.File) {
+  folder.save(out.path(), setups, source.path()) catch e {
+    reason = match e {
+      folder.WouldReplaceSource(_) => "one would replace {source.text()}"
+      io.Error(cause) => "{cause}"
+    }
+
+    fail Failure { exit_code: cannot_save, message: "the sheets weren't all saved: {reason}" }
+  }
+}
+
 fn run(options: Options) {
   trip = read_trip(options.file)
   setups = trip.mixes.map(mix => Setup(trip, mix))
+  if options.out is some(out) { save(out, setups, options.file) }
   Console.print(setups.map(setup => overview.text(setup)).join("\n\n").trim_end())
 }
 

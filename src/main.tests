@@ -1,5 +1,5 @@
 // These tests run the real main on a simulated machine.
-import server/scenarios { CommandResult, run_command, write_file }
+import server/scenarios { CommandResult, check_concurrent, read_file, run_command, write_file }
 
 // Cod has two chutes' worth of orders, and there's only one more chute for the rest.
 const short_trip = """
@@ -86,5 +86,57 @@ test "a mistake in the file exits with 1, and a missing file with 2" with scenar
     expect run_command("x")
       == CommandResult { exit_code: 2, stderr: "chutes: \"x\": no such file or folder\n" }
     expect run_command("--help").stdout.contains("usage")
+  })
+}
+
+const sheet_names: List<Text> = ["overview.txt", "cards.txt", "labels.txt", "settings.csv"]
+
+test "each mix gets a folder with its own sheets" with scenarios {
+  with_tool(() => {
+    write_file("trip", short_trip + "\n[mix høst]\nSei | 0-2 kg | 100%\n")
+    result = run_command("trip --out out")
+    expect result == run_command("trip")
+    expect result.stdout.starts_with(read_file("out/winter/overview.txt") else "missing")
+    for name in sheet_names {
+      expect read_file("out/winter/{name}")?.contains("B02C89") == true
+      expect read_file("out/høst/{name}")?.contains("B02C89") == false
+    }
+
+    expect read_file("out/høst/settings.csv")?.contains("\nSei,500,999,2,") == true
+  })
+}
+
+test "the foreman's file is never replaced, and a failed save exits with 3" with scenarios {
+  with_tool(() => {
+    expect run_command("trip -o out").exit_code == 0
+    write_file("out/winter/labels.txt", short_trip)
+    expect run_command("out/winter/labels.txt -o out") == CommandResult {
+      exit_code: 3,
+      stderr: "chutes: the sheets weren't all saved: one would replace out/winter/labels.txt\n",
+    }
+
+    expect read_file("out/winter/labels.txt") == short_trip
+    expect run_command("trip -o trip").exit_code == 3
+  })
+}
+
+test "whatever fails, a folder never has sheets from two setups" with scenarios {
+  with_tool(() => {
+    expect run_command("trip -o out").exit_code == 0
+    write_file("trip", short_trip.replace("chutes 3", "chutes 4"))
+    var exit_code = 0
+    simulate(() => { exit_code = run_command("trip -o out").exit_code })
+
+    left = sheet_names.filter_map(name => read_file("out/winter/{name}"))
+    old_sheets = left.count(text => text.contains("B02C89"))
+    expect old_sheets == 0 or old_sheets == left.size
+    if exit_code == 0 { expect (left.size, old_sheets) == (4, 0) }
+  })
+}
+
+test "two runs at once act as if one ran after the other" with scenarios {
+  with_tool(() => {
+    write_file("other", short_trip.replace("chutes 3", "chutes 4"))
+    check_concurrent("trip -o out", "other -o out")
   })
 }
