@@ -14,7 +14,8 @@ SPEC.md is a short brief. These are the choices that its owner is most likely to
 - **Are ranges merged when there are chutes to spare?** No, since merging takes fish from the
   narrower grade.
 - **What is a catch mix?** Shares of the catch by species and whole weight, each spread evenly over
-  its weights. It decides which ranges are worth a chute.
+  its weights. It decides which ranges are worth a chute, and it's taken at its word: when chutes
+  are short, an urgent order gives up weights that aren't expected if that serves another order.
 - **Does the grader know the species?** It's assumed to, and all species share one set of chutes. A
   chute other than the leftovers takes one unbroken range of one species.
 
@@ -24,5 +25,24 @@ SPEC.md is a short brief. These are the choices that its owner is most likely to
    the grade on each of that chute's labels.
 3. The settings never use a chute that the grader doesn't have.
 4. No order goes missing: each has a chute, or is named along with what displaced it.
-5. An order whose fish are expected never loses out for the sake of a less urgent one.
+5. Less urgent orders never cost the more urgent ones any of the expected catch, or leave more of
+   them without expected fish.
 6. The settings, cards and labels of a mix describe the same setup.
+
+## Other rules
+- A yield is the weight of the piece that's graded, as a share of the whole fish. For fillets that
+  are graded singly, list the yield of one fillet.
+- Listed weights are whole grams, in g or kg, up to 1000 kg. Percentages have up to two decimals.
+- A mix's shares may add up to less than 100%, and the rest is other species. More is a mistake.
+- Species that aren't listed go to the leftovers.
+- Names are compared without regard to case. No two orders or mixes may share a name, and a mix's
+  name is one word of letters, digits, - and _.
+- A species and its yield are listed above the lines that use them.
+- A comment is a line that begins with # and a space, so #1042 can be an order's name.
+- Only the first mistake in a file is reported, and nothing is saved.
+- Chutes are numbered by species, as listed, and then by weight. No chute is used for a cut that
+  helps nobody, so one may be unused while an order that needs two more is unserved.
+- Orders of one priority on a chute are filled as they're listed.
+- Expected shares that differ by less than a millionth of the catch may be ranked either way.
+- Saving replaces a mix's four files, but never the foreman's own file. The folder of a mix that's
+  no longer listed is left alone. If saving is cut short, sheets may be missing until the next run.
