@@ -79,8 +79,6 @@ fn next_edge(ranges: [Range], grams: Grams) -> Grams? {
 
   var nearest: Grams? = none
   for range in ranges {
-    invariant if nearest is some(found) { found > grams }
-
     edge = (if range.low > grams { some(range.low) } else { range.end }) else continue
     if edge > grams { nearest = min(edge, nearest else edge) }
   }
@@ -97,6 +95,7 @@ pub fn cut_at_edges(ranges: [Range]) -> List<Range> {
 
   var pieces = List<Range>(), low: Grams = 0
   while next_edge(ranges, low) is some(end) {
+    // So far, the pieces hold each weight below `low` once, and no other.
     invariant every grams: Int {
       pieces.count(piece => is_in(grams, piece)) == if 0 <= grams < low { 1 } else { 0 }
     }
