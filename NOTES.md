@@ -34,7 +34,8 @@ SPEC.md is a short brief. These are the choices that its owner is most likely to
   are graded singly, list the yield of one fillet.
 - Listed weights are whole grams, in g or kg, up to 1000 kg. Percentages have up to two decimals.
 - A mix's shares may add up to less than 100%, and the rest is other species. More is a mistake.
-- Species that aren't listed go to the leftovers.
+- Species that aren't listed go to the leftovers. The sheets call them `(any other)`, so listing a
+  species by that name is a mistake.
 - Names are compared without regard to case. No two orders or mixes may share a name, and a mix's
   name is one word of letters, digits, - and _.
 - A species and its yield are listed above the lines that use them.

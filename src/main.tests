@@ -89,6 +89,31 @@ test "a mistake in the file exits with 1, and a missing file with 2" with scenar
   })
 }
 
+test "a species listed as (any other) is refused, since its fish would get two chutes"
+    with scenarios {
+  with_tool(() => {
+    write_file(
+      "trip",
+      """
+        chutes 2
+        [species]
+        (any other) | x | 50%
+        [orders]
+        A | Vigo | (any other) | x | 1-2 kg | 1
+        [mix winter]
+        (any other) | 1-5 kg | 50%
+        """,
+    )
+    expect run_command("trip -o out") == CommandResult {
+      exit_code: 1,
+      stderr: "chutes: trip:3: '(any other)' can't be listed, "
+        + "since the sheets use it for the species that aren't\n",
+    }
+
+    expect read_file("out/winter/settings.csv") is none
+  })
+}
+
 const sheet_names: List<Text> = ["overview.txt", "cards.txt", "labels.txt", "settings.csv"]
 
 test "each mix gets a folder with its own sheets" with scenarios {

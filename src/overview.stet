@@ -5,10 +5,7 @@ import ./grader { Chute }
 import ./notation { band_text, range_text }
 import ./setup { Setup }
 import ./shortage { Unserved }
-import ./trip { Order }
-
-// Stands for the species that the foreman didn't list.
-pub const other_species = "(any other)"
+import ./trip { Order, other_species }
 
 const legend = """
   Shares are of the expected catch. First: the order has first call on these fish. Later: it gets

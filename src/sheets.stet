@@ -5,7 +5,7 @@ import ./grader { Chute }
 import ./notation { band_text, range_text }
 import ./overview
 import ./setup { Setup }
-import ./trip { Order }
+import ./trip { Order, other_species }
 
 pub data Sheet { file_name: Text, text: Text }
 
@@ -21,7 +21,7 @@ fn settings_csv(setup: Setup) -> Text {
     }
   }
 
-  out.write_row([overview.other_species, "0", "", "{setup.grader.leftovers}", setup.code])
+  out.write_row([other_species, "0", "", "{setup.grader.leftovers}", setup.code])
   out.take_text()
 }
 
@@ -53,7 +53,7 @@ fn leftovers_card(setup: Setup) -> Text {
     }
   }
 
-  rows.push(["  {overview.other_species}", "0 g and up"])
+  rows.push(["  {other_species}", "0 g and up"])
   "CHUTE {setup.grader.leftovers}: LEFTOVERS\nUse no buyer's label on these fish:\n"
     + "{unicode.format_table(rows, [])}\n{footer(setup)}"
 }

@@ -2,6 +2,9 @@
 import ./notation
 import ./weights { Band, ListedGrams, Percent, Range }
 
+// Stands on the sheets for the species that the foreman didn't list.
+pub const other_species = "(any other)"
+
 // The count includes the chute for leftovers.
 pub type ChuteCount = Int where it >= 2
 

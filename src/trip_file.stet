@@ -1,7 +1,7 @@
 // Reads the foreman's file. README.md describes its format.
 import unicode
 import ./notation
-import ./trip { Catch, ChuteCount, Mix, Order, Priority, Trip }
+import ./trip { Catch, ChuteCount, Mix, Order, Priority, Trip, other_species }
 import ./weights { Band, Percent }
 
 // The line is none if the mistake is something that the file lacks.
@@ -77,6 +77,12 @@ fn Reader.read_chutes(edit self, line: Str) {
 
 // Returns the species as it was first spelled.
 fn Reader.add_species(edit self, name: Str) -> Text {
+  if is_same_name(name, other_species) {
+    fail BadLine {
+      message: "'{name}' can't be listed, since the sheets use it for the species that aren't",
+    }
+  }
+
   if @find_species(name) is some(listed) { return listed }
   @species.push(name)
   name

@@ -50,6 +50,8 @@ test "a mistake is reported with its line" {
     ("80%", "0.8", "3: '0.8' isn't a percentage"),
     ("tusk", "tusk | H&G", "4: expected species | trim | yield"),
     ("tusk", "blåkveite | h&g | 70%", "4: Blåkveite already has a yield for h&g"),
+    ("tusk", "(any other)", "4: '(any other)' can't be listed"),
+    ("tusk", "(Any Other) | x | 50%", "4: '(Any Other)' can't be listed"),
     ("tusk", "tu\u{1b}sk", "4: the line has a control character"),
     ("Fisk & Sønn", "", "6: a column is empty"),
     ("BLÅKVEITE", "cod", "6: 'cod' isn't listed under [species] above"),
