@@ -36,8 +36,8 @@ SPEC.md is a short brief. These are the choices that its owner is most likely to
 - A mix's shares may add up to less than 100%, and the rest is other species. More is a mistake.
 - Species that aren't listed go to the leftovers. The sheets call them `(any other)`, so listing a
   species by that name is a mistake.
-- Names are compared without regard to case. No two orders or mixes may share a name, and a mix's
-  name is one word of letters, digits, - and _.
+- Names are compared without regard to case, invisible characters or the spacing between words. No
+  two orders or mixes may share a name, and a mix's name is one word of letters, digits, - and _.
 - A species and its yield are listed above the lines that use them.
 - A comment is a line that begins with # and a space, so #1042 can be an order's name.
 - Only the first mistake in a file is reported, and nothing is saved.

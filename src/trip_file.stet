@@ -23,9 +23,17 @@ type Reader {
   mixes: List<Mix> = [],
 }
 
-fn is_same_name(first: Str, second: Str) -> Bool {
-  unicode.name_key(first) == unicode.name_key(second)
+// Leaves out what the crew can't see on a sheet: invisible characters, and how words are spaced.
+fn name_key(name: Str) -> Text {
+  var visible = ""
+  for c in name.chars {
+    if not unicode.is_default_ignorable(c) { visible.push_char(c) }
+  }
+
+  unicode.name_key(unicode.words(visible).join(" "))
 }
+
+fn is_same_name(first: Str, second: Str) -> Bool { name_key(first) == name_key(second) }
 
 fn read_band(text: Str) -> Band {
   notation.read_band(text) else fail BadLine {

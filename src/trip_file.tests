@@ -40,6 +40,12 @@ test "a file from Windows, with tabs, reads the same" {
   expect read("\u{feff}" + valid.replace("\n", "\r\n").replace(" |", "\t|")) == read(valid)
 }
 
+test "names that look alike on a sheet are one species" {
+  alike = each("blue ling\u{200b}", "blue li\u{ad}ng", "blue\u{a0}ling", "blue  ling", "Blue Ling")
+  trip = read(valid.replace("tusk", "blue ling\n{alike}\nblueling"))
+  expect trip.species == ["Blåkveite", "blue ling", "blueling"]
+}
+
 test "a mistake is reported with its line" {
   (good, bad, expected) = each(
     ("chutes 4", "chutes 1", "1: the number of chutes has to be 2 or more"),
@@ -52,6 +58,7 @@ test "a mistake is reported with its line" {
     ("tusk", "blåkveite | h&g | 70%", "4: Blåkveite already has a yield for h&g"),
     ("tusk", "(any other)", "4: '(any other)' can't be listed"),
     ("tusk", "(Any Other) | x | 50%", "4: '(Any Other)' can't be listed"),
+    ("tusk", "(any\u{a0} other)\u{200b}", "4: '(any\u{a0} other)\u{200b}' can't be listed"),
     ("tusk", "tu\u{1b}sk", "4: the line has a control character"),
     ("Fisk & Sønn", "", "6: a column is empty"),
     ("BLÅKVEITE", "cod", "6: 'cod' isn't listed under [species] above"),
