@@ -39,7 +39,8 @@ SPEC.md is a short brief. These are the choices that its owner is most likely to
 - Names are compared without regard to case, invisible characters or the spacing between words. No
   two orders or mixes may share a name, and a mix's name is one word of letters, digits, - and _.
 - A species and its yield are listed above the lines that use them.
-- A comment is a line that begins with # and a space, so #1042 can be an order's name.
+- A comment is a line that begins with # and a space, so #1042 can be an order's name. A stray
+  line break inside one, such as a lone CR, is a mistake, since it could hide an order.
 - Only the first mistake in a file is reported, and nothing is saved.
 - Chutes are numbered by species, as listed, and then by weight. No chute is used for a cut that
   helps nobody, so one may be unused while an order that needs two more is unserved.

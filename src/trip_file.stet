@@ -171,12 +171,16 @@ fn Reader.read_heading(edit self, heading: Str) {
   }
 }
 
+// An editor may start a new line at any of these, so an order after one doesn't look commented out.
+fn is_line_break(c: Char) -> Bool { c is '\n'..='\r' | '\u{85}' | '\u{2028}' | '\u{2029}' }
+
 fn Reader.read_line(edit self, raw_line: Str) {
   spaced = raw_line.replace("\t", " ")
   line = unicode.trim(spaced)
 
   // A comment needs its space, or the order #1042 would vanish without a word.
-  if line.is_empty() or line == "#" or line.starts_with("# ") { return }
+  is_comment = line == "#" or line.starts_with("# ")
+  if line.is_empty() or (is_comment and not line.chars.any(c => is_line_break(c))) { return }
   if line.chars.any(c => c.is_unsafe_to_print()) {
     fail BadLine { message: "the line has a control character" }
   }

@@ -80,6 +80,13 @@ test "a mistake is reported with its line" {
   expect mistake_in(valid.replace(good, bad)).first_bytes(expected.size) == expected
 }
 
+test "a stray line break doesn't hide an order in a comment" {
+  line_break = each("\r", "\u{b}", "\u{c}", "\u{85}", "\u{2028}", "\u{2029}")
+  hiding = valid.replace("comment.", "comment.{line_break}B | Vigo | blåkveite | H&G | 3+ kg | 1")
+  expect mistake_in(hiding) == "7: the line has a control character"
+  expect read(valid.replace("comment.", "comment \u{200e}\u{1b} may have others.")) == read(valid)
+}
+
 test "a damaged file is read or refused, without a crash" (position: u16, new_byte: u8?) {
   var input = copy valid.bytes
   index = Int(position) % input.size
