@@ -14,6 +14,11 @@ spec fn accepts(order: Order, species: Str, grams: Int) -> Bool {
   order.species == species and trims_into(grams, order.yield, order.band)
 }
 
+// Whether the chute's card lists this fish.
+pub spec fn takes(chute: Chute, species: Str, grams: Int) -> Bool {
+  chute.species == species and is_in(grams, chute.range)
+}
+
 spec fn has_true_labels(chute: Chute) -> Bool {
   every order in chute.labels {
     every grams: Int {
@@ -27,6 +32,10 @@ spec fn has_true_labels(chute: Chute) -> Bool {
 pub type Grader { pub readonly chutes: List<Chute>, pub readonly leftovers: ChuteCount }
   claim @chutes.size < @leftovers
   claim every index, chute in @chutes { chute.number == index + 1 and has_true_labels(chute) }
+  // No fish is on two chutes' cards.
+  claim every index, chute in @chutes {
+    every other in @chutes[..index] { not other.takes_from(chute.species, chute.range) }
+  }
 
 fn Chute.new(number: Int, span: Span, orders: [Order]) -> Chute {
   claim result.number == number and has_true_labels(result)
@@ -71,6 +80,18 @@ pub fn Grader.settings(self, species: Str) -> List<Setting> {
 
   claim every setting in result {
     setting.chute == @leftovers or 1 <= setting.chute <= @chutes.size
+  }
+
+  // A fish goes to a chute exactly when that chute's card lists it, and so to the leftovers exactly
+  // when no card does.
+  claim every setting in result {
+    every chute in @chutes {
+      every grams: Int {
+        if is_in(grams, setting.range) {
+          (setting.chute == chute.number) == takes(chute, species, grams)
+        }
+      }
+    }
   }
 
   // No buyer gets a fish of the wrong species or size.

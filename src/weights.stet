@@ -53,11 +53,13 @@ pub fn Band.to_whole(self, yield: Percent) -> Range {
 }
 
 pub fn Range.contains(self, other: Range) -> Bool {
-  claim if result {
-    every grams: Int {
-      if is_in(grams, other) { is_in(grams, self) }
-    }
+  claim result == every grams: Int {
+    if is_in(grams, other) { is_in(grams, self) }
   }
+
+  // If any weight of `other` is outside, one of these two is.
+  prove is_in(other.low, other)
+  prove if @end is some(end) { not is_in(end, self) }
 
   end = @end else return @low <= other.low
   @low <= other.low and other.end is some(other_end) and other_end <= end
@@ -66,16 +68,28 @@ pub fn Range.contains(self, other: Range) -> Bool {
 pub fn Range.ends_by(self, grams: Grams) -> Bool { @end is some(end) and end <= grams }
 
 pub fn Range.overlaps(self, other: Range) -> Bool {
-  claim if not result {
-    every grams: Int { not (is_in(grams, self) and is_in(grams, other)) }
+  claim result == any grams: Int { is_in(grams, self) and is_in(grams, other) }
+
+  // If they share any weight, they share this one.
+  spec first = max(@low, other.low)
+  prove if not @ends_by(other.low) and not other.ends_by(@low) {
+    is_in(first, self) and is_in(first, other)
   }
 
   not @ends_by(other.low) and not other.ends_by(@low)
 }
 
+spec fn is_between(edge: Int, low: Int, end: Grams?) -> Bool {
+  low < edge and if end is some(limit) { edge < limit } else { true }
+}
+
 // Returns the nearest weight above `grams` at which one of the ranges begins or ends.
 fn next_edge(ranges: [Range], grams: Grams) -> Grams? {
   claim if result is some(edge) { edge > grams }
+  claim every range in ranges {
+    not is_between(range.low, grams, result)
+      and not (range.end is some(end) and is_between(end, grams, result))
+  }
 
   var nearest: Grams? = none
   for range in ranges {
@@ -91,6 +105,10 @@ fn next_edge(ranges: [Range], grams: Grams) -> Grams? {
 pub fn cut_at_edges(ranges: [Range]) -> List<Range> {
   claim every grams: Int {
     if grams >= 0 { result.count(piece => is_in(grams, piece)) == 1 }
+  }
+
+  claim every piece in result {
+    every range in ranges { range.contains(piece) or not range.overlaps(piece) }
   }
 
   var pieces = List<Range>(), low: Grams = 0
