@@ -19,12 +19,22 @@ pub spec fn takes(chute: Chute, species: Str, grams: Int) -> Bool {
   chute.species == species and is_in(grams, chute.range)
 }
 
-spec fn has_true_labels(chute: Chute) -> Bool {
-  every order in chute.labels {
-    every grams: Int {
-      if is_in(grams, chute.range) { accepts(order, chute.species, grams) }
-    }
+// Whether the buyer accepts every fish of this species in the range.
+pub spec fn fits(order: Order, species: Str, range: Range) -> Bool {
+  every grams: Int {
+    if is_in(grams, range) { accepts(order, species, grams) }
   }
+}
+
+spec fn has_true_labels(chute: Chute) -> Bool {
+  every order in chute.labels { fits(order, chute.species, chute.range) }
+}
+
+// Whether the labels are those of the orders that fit, each as often as it's listed, and go by
+// priority and then as they're listed.
+pub spec fn is_labeled_from(chute: Chute, orders: [Order]) -> Bool {
+  fitting = orders.filter(order => fits(order, chute.species, chute.range))
+  is_permutation(chute.labels, fitting) and trip.is_ranked(chute.labels, orders)
 }
 
 // `chutes` has those that take fish for orders. The leftovers go to the grader's last chute, and
@@ -32,18 +42,24 @@ spec fn has_true_labels(chute: Chute) -> Bool {
 pub type Grader { pub readonly chutes: List<Chute>, pub readonly leftovers: ChuteCount }
   claim @chutes.size < @leftovers
   claim every index, chute in @chutes { chute.number == index + 1 and has_true_labels(chute) }
+  claim every chute in @chutes { not chute.labels.is_empty() }
   // No fish is on two chutes' cards.
   claim every index, chute in @chutes {
     every other in @chutes[..index] { not other.takes_from(chute.species, chute.range) }
   }
 
+fn may_label(order: Order, span: Span) -> Bool {
+  claim result == fits(order, span.species, span.range)
+
+  prove is_in(span.range.low, span.range)
+  order.species == span.species and order.whole_range().contains(span.range)
+}
+
 fn Chute.new(number: Int, span: Span, orders: [Order]) -> Chute {
-  claim result.number == number and has_true_labels(result)
+  claim result.number == number and result.species == span.species and result.range == span.range
+  claim identical(result.labels, orders.filter(order => fits(order, span.species, span.range)))
 
-  labels = orders.filter(order => {
-    order.species == span.species and order.whole_range().contains(span.range)
-  })
-
+  labels = orders.filter(order => may_label(order, span))
   Chute { number, species: span.species, range: span.range, labels }
 }
 
@@ -55,6 +71,12 @@ pub fn Chute.takes_from(self, species: Str, range: Range) -> Bool {
 pub fn Grader.new(trip: Trip, spans: [Span]) -> Grader {
   require spans.size < trip.chutes
   claim result.leftovers == trip.chutes
+  claim result.chutes.size == spans.size
+  claim every index, chute in result.chutes {
+    chute.species == spans[index].species and chute.range == spans[index].range
+  }
+
+  claim every chute in result.chutes { is_labeled_from(chute, trip.orders) }
 
   ranked = trip.ranked_orders()
   var chutes = List<Chute>()

@@ -33,5 +33,19 @@ pub fn Order.whole_range(self) -> Range { @band.to_whole(@yield) }
 
 pub fn Order.product(self) -> Text { "{@species} {@trim} {notation.band_text(@band)}" }
 
-// Returns the orders by priority, and then as they're listed.
-pub fn Trip.ranked_orders(self) -> List<Order> { @orders.sorted_by(order => order.priority) }
+// Whether these orders go by priority, and then as they're listed.
+pub spec fn is_ranked(orders: [Order], listed: [Order]) -> Bool {
+  every later in 0..orders.size {
+    every earlier in 0..later {
+      orders[earlier].priority < orders[later].priority
+        or (orders[earlier].priority == orders[later].priority
+          and appears_before(listed, orders[earlier], orders[later]))
+    }
+  }
+}
+
+pub fn Trip.ranked_orders(self) -> List<Order> {
+  claim is_permutation(result, @orders) and is_ranked(result, @orders)
+
+  @orders.sorted_by(order => order.priority)
+}
