@@ -10,7 +10,7 @@ pub data Chute { number: Int, species: Text, range: Range, labels: List<Order> }
 pub data Setting { range: Range, chute: Int }
 
 // Whether the buyer accepts this whole fish once it's trimmed.
-spec fn accepts(order: Order, species: Str, grams: Int) -> Bool {
+pub spec fn accepts(order: Order, species: Str, grams: Int) -> Bool {
   order.species == species and trims_into(grams, order.yield, order.band)
 }
 

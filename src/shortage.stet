@@ -1,33 +1,100 @@
 // Finds the orders that got no chute, and what displaced them.
-import ./grader { Chute, Grader }
+import ./grader { Chute, Grader, accepts, takes }
 import ./search
 import ./trip { Mix, Order, Trip }
-import ./weights { Range }
+import ./weights { Range, is_in }
 
 // `rivals` are the chutes that take some of the order's fish, in a range that its grade doesn't
 // contain. `last_served` are the orders that would lose fish if a chute were freed for this one.
 pub data Unserved { order: Order, rivals: List<Chute>, last_served: List<Order> }
+
+// Whether the chute takes a fish that the buyer would accept.
+pub spec fn competes_with(chute: Chute, order: Order) -> Bool {
+  any grams: Int {
+    takes(chute, order.species, grams) and accepts(order, order.species, grams)
+  }
+}
+
+spec fn may_pack(order: Order, grader: Grader, grams: Int) -> Bool {
+  any chute in grader.chutes { chute.labels.has(order) and is_in(grams, chute.range) }
+}
+
+// Whether the order may pack some weight in one setup that it may not in the other.
+spec fn has_more_fish(order: Order, first: Grader, second: Grader) -> Bool {
+  any grams: Int {
+    may_pack(order, first, grams) and not may_pack(order, second, grams)
+  }
+}
 
 // Returns the chutes that carry an order's label.
 pub fn chutes_for(grader: Grader, order: Order) -> List<Chute> {
   grader.chutes.filter(chute => chute.labels.has(order))
 }
 
-// Whether the order may pack some weight in one setup that it may not in the other.
+spec fn is_in_any(grams: Int, ranges: [Range]) -> Bool {
+  any range in ranges { is_in(grams, range) }
+}
+
+fn ranges_for(grader: Grader, order: Order) -> List<Range> {
+  claim every grams: Int { is_in_any(grams, result) == may_pack(order, grader, grams) }
+
+  chutes_for(grader, order).map(chute => chute.range)
+}
+
 fn loses_fish(order: Order, before: Grader, after: Grader) -> Bool {
-  had = chutes_for(before, order).map(chute => chute.range)
-  has = chutes_for(after, order).map(chute => chute.range)
-  weights.cut_at_edges(had + has).any(piece => covers(had, piece) and not covers(has, piece))
+  claim result == has_more_fish(order, before, after)
+
+  has_weight_outside(ranges_for(before, order), ranges_for(after, order))
+}
+
+fn has_weight_outside(had: [Range], has: [Range]) -> Bool {
+  claim result == any grams: Int { is_in_any(grams, had) and not is_in_any(grams, has) }
+
+  pieces = weights.cut_at_edges(had + has)
+  prove every piece in pieces {
+    every grams: Int {
+      if is_in(grams, piece) {
+        covers(had, piece) == is_in_any(grams, had) and covers(has, piece) == is_in_any(grams, has)
+      }
+    }
+  }
+
+  prove every piece in pieces {
+    covers(had, piece) == is_in_any(piece.low, had)
+      and covers(has, piece) == is_in_any(piece.low, has)
+  }
+
+  pieces.any(piece => covers(had, piece) and not covers(has, piece))
 }
 
 fn covers(ranges: [Range], piece: Range) -> Bool { ranges.any(range => range.contains(piece)) }
 
-// Finds who got the last chute, by planning again with one fewer. Nobody did if one is unused.
-fn find_last_served(trip: Trip, mix: Mix, grader: Grader) -> List<Order> {
+// Plans again with one chute fewer. Returns none if a chute is unused, since nobody got the last.
+fn plan_without_last_chute(trip: Trip, mix: Mix, grader: Grader) -> Grader? {
+  claim (result is none) == (grader.chutes.size < grader.leftovers - 1)
+
   in_use = grader.chutes.size
-  if in_use < grader.leftovers - 1 { return [] }
-  smaller = Grader(trip, search.best_spans(trip, mix, in_use - 1))
-  trip.ranked_orders().filter(order => loses_fish(order, grader, smaller))
+  if in_use < grader.leftovers - 1 { return none }
+  Grader(trip, search.best_spans(trip, mix, in_use - 1))
+}
+
+// Whether these are the orders that got the last chute.
+spec fn are_last_served(orders: [Order], trip: Trip, grader: Grader, smaller: Grader?) -> Bool {
+  plan = smaller else return orders.size == 0
+  is_permutation(orders, trip.orders.filter(order => has_more_fish(order, grader, plan)))
+}
+
+fn find_last_served(trip: Trip, grader: Grader, smaller: Grader?) -> List<Order> {
+  claim are_last_served(result, trip, grader, smaller)
+
+  plan = smaller else return []
+  trip.ranked_orders().filter(order => loses_fish(order, grader, plan))
+}
+
+fn find_rivals(grader: Grader, order: Order) -> List<Chute> {
+  claim identical(result, grader.chutes.filter(chute => competes_with(chute, order)))
+
+  grader.chutes.filter(chute => chute.takes_from(order.species, order.whole_range()))
 }
 
 pub fn find_unserved(trip: Trip, mix: Mix, grader: Grader) -> List<Unserved> {
@@ -37,15 +104,25 @@ pub fn find_unserved(trip: Trip, mix: Mix, grader: Grader) -> List<Unserved> {
       != grader.chutes.any(chute => chute.labels.has(order))
   }
 
+  claim every unserved in result { trip.orders.has(unserved.order) }
   claim every unserved in result { unserved.rivals.size + unserved.last_served.size > 0 }
+  claim every unserved in result {
+    unserved.rivals == grader.chutes.filter(chute => competes_with(chute, unserved.order))
+  }
+
+  claim every unserved in result {
+    are_last_served(unserved.last_served, trip, grader, plan_without_last_chute(trip, mix, grader))
+  }
 
   orders = trip.ranked_orders().filter(order => chutes_for(grader, order).is_empty())
   if orders.is_empty() { return [] }
 
-  last_served = find_last_served(trip, mix, grader)
+  last_served = find_last_served(trip, grader, plan_without_last_chute(trip, mix, grader))
   var found = List<Unserved>()
-  for order in orders {
-    rivals = grader.chutes.filter(chute => chute.takes_from(order.species, order.whole_range()))
+  for at, order in orders {
+    invariant found.size == at and every i in 0..at { found[i].order == orders[i] }
+
+    rivals = find_rivals(grader, order)
     if rivals.is_empty() and last_served.is_empty() {
       panic("the search left an order unserved that a spare chute could serve")
     }

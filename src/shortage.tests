@@ -1,5 +1,5 @@
 import ./forecast
-import ./samples { SmallTrip, trip_with }
+import ./samples { SmallTrip, heaviest_edge, trip_with }
 
 fn best_grader(trip: Trip) -> Grader {
   Grader(trip, search.best_spans(trip, trip.mixes[0], trip.chutes - 1))
@@ -62,4 +62,34 @@ test "an expected order isn't left for the leftovers while a less urgent one has
       expect best_grader(trip).chutes.all(chute => chute.labels[0].priority <= order.priority)
     }
   }
+}
+
+fn weights_for(order: Order, grader: Grader) -> List<Int> {
+  var found = List<Int>()
+  for grams in 0..=heaviest_edge {
+    fish = Range { low: grams, end: grams + 1 }
+    if grader.chutes.any(chute => chute.labels.has(order) and chute.range.contains(fish)) {
+      found.push(grams)
+    }
+  }
+
+  found
+}
+
+test "the last chute went to the orders that lose fish on a grader with one fewer" (
+  small: SmallTrip,
+) {
+  trip = small.trip()
+  grader = best_grader(trip)
+  smaller = if trip.chutes == 2 {
+    Grader(trip, [])
+  } else {
+    best_grader(Trip { ..trip, chutes: trip.chutes - 1 })
+  }
+
+  losers = trip.ranked_orders().filter(order => {
+    weights_for(order, grader).any(grams => not weights_for(order, smaller).has(grams))
+  })
+
+  for unserved in unserved_in(trip) { expect unserved.last_served == losers }
 }
