@@ -31,6 +31,12 @@ type State { chutes_used: Int, served: List<Size> }
 
 type Drafts = Map<State, Draft>
 
+spec fn fit_in(drafts: Drafts, chutes: Int) -> Bool {
+  every state, draft in drafts {
+    draft.spans.size == state.chutes_used and state.chutes_used <= chutes
+  }
+}
+
 fn Ranking.new(priorities: [Priority]) -> Ranking {
   var distinct = copy priorities
   distinct.dedup()
@@ -95,6 +101,10 @@ fn is_better(score: Score, state: State, drafts: Drafts) -> Bool {
 
 // Continues each draft by sending a piece to the leftovers.
 fn pass_over(drafts: Drafts, next_orders: [Size], edit into: Drafts) {
+  claim every chutes: Int {
+    if fit_in(drafts, chutes) and fit_in(old into, chutes) { fit_in(into, chutes) }
+  }
+
   for state, draft in drafts {
     next = State { ..state, served: state.served.filter(rank => next_orders.has(rank)) }
     if is_better(draft.score, next, into) { into[next] = draft }
@@ -110,6 +120,8 @@ fn give_chute(
   next_orders: [Size],
   edit into: Drafts,
 ) {
+  claim if fit_in(drafts, chutes) and fit_in(old into, chutes) { fit_in(into, chutes) }
+
   // An order that was served earlier and goes on past the run contains the run too.
   continuing = run.orders.filter(rank => next_orders.has(rank))
   for state, draft in drafts {
@@ -128,6 +140,7 @@ fn give_chute(
 // the chute for leftovers.
 pub fn best_spans(trip: Trip, mix: Mix, chutes: Int) -> List<Span> {
   require chutes >= 0
+  claim result.size <= chutes
 
   ranked = trip.ranked_orders()
   ranking = Ranking(ranked.map(order => order.priority))
@@ -142,10 +155,14 @@ pub fn best_spans(trip: Trip, mix: Mix, chutes: Int) -> List<Span> {
   }
 
   for first, piece in pieces {
+    invariant every each in decided { fit_in(each, chutes) }
+
     drafts = replace(edit decided[first], Drafts())
     pass_over(drafts, orders_at(pieces, first + 1), edit decided[first + 1])
     var run = piece
     for end in first + 1..=pieces.size {
+      invariant every each in decided { fit_in(each, chutes) }
+
       give_chute(drafts, run, ranking, chutes, orders_at(pieces, end), edit decided[end])
       next = pieces.get(end) else break
       run = run.merged_with(next) else break

@@ -72,6 +72,7 @@ fn covers(ranges: [Range], piece: Range) -> Bool { ranges.any(range => range.con
 // Plans again with one chute fewer. Returns none if a chute is unused, since nobody got the last.
 fn plan_without_last_chute(trip: Trip, mix: Mix, grader: Grader) -> Grader? {
   claim (result is none) == (grader.chutes.size < grader.leftovers - 1)
+  claim if result is some(plan) { plan.chutes.size < grader.chutes.size }
 
   in_use = grader.chutes.size
   if in_use < grader.leftovers - 1 { return none }
