@@ -6,8 +6,8 @@ import ./weights { Range, is_in, trims_into }
 // The crew fills the orders in `labels` from first to last.
 pub data Chute { number: Int, species: Text, range: Range, labels: List<Order> }
 
-// One line of the grader's program for a species.
-pub data Setting { range: Range, chute: Int }
+// One line of the grader's program.
+pub data Setting { species: Text, range: Range, chute: Int }
 
 // Whether the buyer accepts this whole fish once it's trimmed.
 pub spec fn accepts(order: Order, species: Str, grams: Int) -> Bool {
@@ -77,6 +77,7 @@ pub fn Grader.new(trip: Trip, spans: [Span]) -> Grader {
   }
 
   claim every chute in result.chutes { is_labeled_from(chute, trip.orders) }
+  claim every chute in result.chutes { trip.species.has(chute.species) }
 
   ranked = trip.ranked_orders()
   var chutes = List<Chute>()
@@ -87,6 +88,10 @@ pub fn Grader.new(trip: Trip, spans: [Span]) -> Grader {
       panic("the search chose ranges that overlap")
     }
 
+    // The chute has a label, whose order is for a listed species.
+    prove is_in(span.range.low, span.range) and chute.labels[0].species == span.species
+    prove ranked.has(chute.labels[0])
+    prove trip.species.has(span.species)
     chutes.push(chute)
   }
 
@@ -95,6 +100,8 @@ pub fn Grader.new(trip: Trip, spans: [Span]) -> Grader {
 
 // Returns where each weight of a species goes, from the lightest to the heaviest.
 pub fn Grader.settings(self, species: Str) -> List<Setting> {
+  claim every setting in result { setting.species == species }
+
   // Every weight goes to exactly one chute, which the grader has.
   claim every grams: Int {
     if grams >= 0 { result.count(setting => is_in(grams, setting.range)) == 1 }
@@ -130,7 +137,8 @@ pub fn Grader.settings(self, species: Str) -> List<Setting> {
   }
 
   ranges = @chutes.filter(chute => chute.species == species).map(chute => chute.range)
-  weights.cut_at_edges(ranges).map(range => Setting { range, chute: @chute_for(species, range) })
+  weights.cut_at_edges(ranges)
+    .map(range => Setting { species, range, chute: @chute_for(species, range) })
 }
 
 fn Grader.chute_for(self, species: Str, range: Range) -> Int {

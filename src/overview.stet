@@ -19,24 +19,21 @@ fn expected(setup: Setup, chutes: [Chute]) -> Int {
 }
 
 fn settings_table(setup: Setup) -> Text {
-  grader = setup.grader
   var rows: List<List<Text>> = [["Species", "Whole weight", "Chute", "Catch", "Packed for"]]
-  for species in setup.trip.species {
-    for setting in grader.settings(species) {
-      chute = grader.chutes.first_where(chute => chute.number == setting.chute)
-      purpose = if chute is some(used) { names(used.labels) } else { "(leftovers)" }
-      share = share_text(forecast.amount(setup.mix, species, setting.range))
-      rows.push([species, range_text(setting.range), "{setting.chute}", share, purpose])
-    }
+  for setting in setup.settings {
+    chute = setup.grader.chutes.first_where(chute => chute.number == setting.chute)
+    purpose = if chute is some(used) { names(used.labels) } else { "(leftovers)" }
+    share = share_text(
+      if setting.species == other_species {
+        forecast.unlisted(setup.mix)
+      } else {
+        forecast.amount(setup.mix, setting.species, setting.range)
+      }
+    )
+
+    rows.push([setting.species, range_text(setting.range), "{setting.chute}", share, purpose])
   }
 
-  rows.push([
-    other_species,
-    "0 g and up",
-    "{grader.leftovers}",
-    share_text(forecast.unlisted(setup.mix)),
-    "(leftovers)",
-  ])
   unicode.format_table(rows, [:left, :left, :right, :right])
 }
 

@@ -1,19 +1,62 @@
 // Everything that's decided for one catch mix. All of the mix's sheets are written from this.
 import codec
 import sha256
-import ./grader { Grader }
+import ./grader { Grader, Setting, takes }
 import ./notation
 import ./search
 import ./shortage { Unserved }
-import ./trip { Mix, Trip }
+import ./trip { Mix, Trip, other_species }
+import ./weights { is_in }
 
 pub type Setup {
   pub readonly trip: Trip,
   pub readonly mix: Mix,
   pub readonly grader: Grader,
+  // The grader's whole program, by species as they're listed, and last for any other.
+  pub readonly settings: List<Setting>,
   pub readonly unserved: List<Unserved>,
   // This is on every sheet and label, so that the crew can spot a card from another setup.
   pub readonly code: Text,
+}
+  // Every weight of every species has exactly one setting, and no other species has any.
+  claim sends_each_fish_once(@settings, @trip.species + [other_species])
+  // A setting names a chute exactly when that chute's card lists its fish, or else the leftovers.
+  claim every setting in @settings { agrees_with_cards(setting, @grader) }
+  claim every chute in @grader.chutes { @trip.species.has(chute.species) }
+
+spec fn sends_each_fish_once(settings: [Setting], species: [Text]) -> Bool {
+  every name: Text {
+    every grams: Int {
+      settings.count(setting => setting.species == name and is_in(grams, setting.range))
+        == if species.has(name) and grams >= 0 { 1 } else { 0 }
+    }
+  }
+}
+
+spec fn agrees_with_cards(setting: Setting, grader: Grader) -> Bool {
+  (setting.chute == grader.leftovers or 1 <= setting.chute <= grader.chutes.size)
+    and every chute in grader.chutes {
+      every grams: Int {
+        if is_in(grams, setting.range) {
+          (setting.chute == chute.number) == takes(chute, setting.species, grams)
+        }
+      }
+    }
+}
+
+fn all_settings(trip: Trip, grader: Grader) -> List<Setting> {
+  claim sends_each_fish_once(result, trip.species + [other_species])
+  claim every setting in result { agrees_with_cards(setting, grader) }
+
+  names = trip.species + [other_species]
+  var settings = List<Setting>()
+  for index, name in names {
+    invariant sends_each_fish_once(settings, names[..index])
+
+    settings += grader.settings(name)
+  }
+
+  settings
 }
 
 // The code changes when any fish would go to another chute or get another label.
@@ -33,6 +76,7 @@ pub fn Setup.new(trip: Trip, mix: Mix) -> Setup {
     trip,
     mix,
     grader,
+    settings: all_settings(trip, grader),
     unserved: shortage.find_unserved(trip, mix, grader),
     code: code_for(grader),
   }

@@ -5,7 +5,7 @@ import ./grader { Chute }
 import ./notation { band_text, range_text }
 import ./overview
 import ./setup { Setup }
-import ./trip { Order, other_species }
+import ./trip { Order }
 
 pub data Sheet { file_name: Text, text: Text }
 
@@ -14,14 +14,11 @@ const cut_line = "-".repeat(60) + "\n"
 fn settings_csv(setup: Setup) -> Text {
   var out = csv.Writer.for_programs(',', line_ending: :lf)
   out.write_row(["species", "first_gram", "last_gram", "chute", "setup"])
-  for species in setup.trip.species {
-    for setting in setup.grader.settings(species) {
-      last = if setting.range.end is some(end) { "{end - 1}" } else { "" }
-      out.write_row([species, "{setting.range.low}", last, "{setting.chute}", setup.code])
-    }
+  for setting in setup.settings {
+    last = if setting.range.end is some(end) { "{end - 1}" } else { "" }
+    out.write_row([setting.species, "{setting.range.low}", last, "{setting.chute}", setup.code])
   }
 
-  out.write_row([other_species, "0", "", "{setup.grader.leftovers}", setup.code])
   out.take_text()
 }
 
@@ -45,15 +42,12 @@ fn card(setup: Setup, chute: Chute) -> Text {
 
 fn leftovers_card(setup: Setup) -> Text {
   var rows = List<List<Text>>()
-  for species in setup.trip.species {
-    for setting in setup.grader.settings(species) {
-      if setting.chute == setup.grader.leftovers {
-        rows.push(["  {species}", range_text(setting.range)])
-      }
+  for setting in setup.settings {
+    if setting.chute == setup.grader.leftovers {
+      rows.push(["  {setting.species}", range_text(setting.range)])
     }
   }
 
-  rows.push(["  {other_species}", "0 g and up"])
   "CHUTE {setup.grader.leftovers}: LEFTOVERS\nUse no buyer's label on these fish:\n"
     + "{unicode.format_table(rows, [])}\n{footer(setup)}"
 }

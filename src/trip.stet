@@ -28,6 +28,13 @@ pub data Mix { name: Text, catches: List<Catch> }
 
 // Orders and catches spell each species exactly as `species` does.
 pub data Trip { chutes: ChuteCount, species: List<Text>, orders: List<Order>, mixes: List<Mix> }
+  where are_distinct(species)
+    and not species.has(other_species)
+    and orders.all(order => species.has(order.species))
+
+fn are_distinct(names: [Text]) -> Bool {
+  every index, name in names { not names[..index].has(name) }
+}
 
 pub fn Order.whole_range(self) -> Range { @band.to_whole(@yield) }
 
