@@ -1,7 +1,7 @@
 // Everything that's decided for one catch mix. All of the mix's sheets are written from this.
 import codec
 import sha256
-import ./grader { Grader, Setting, takes }
+import ./grader { Grader, Setting, is_labeled_from, takes }
 import ./notation
 import ./search
 import ./shortage { Unserved }
@@ -23,6 +23,10 @@ pub type Setup {
   // A setting names a chute exactly when that chute's card lists its fish, or else the leftovers.
   claim every setting in @settings { agrees_with_cards(setting, @grader) }
   claim every chute in @grader.chutes { @trip.species.has(chute.species) }
+  // The chutes, their labels and the shortages are all those of this trip.
+  claim @grader.leftovers == @trip.chutes
+  claim every chute in @grader.chutes { is_labeled_from(chute, @trip.orders) }
+  claim @unserved == shortage.find_unserved(@trip, @mix, @grader)
 
 spec fn sends_each_fish_once(settings: [Setting], species: [Text]) -> Bool {
   every name: Text {
@@ -71,6 +75,8 @@ fn code_for(grader: Grader) -> Text {
 }
 
 pub fn Setup.new(trip: Trip, mix: Mix) -> Setup {
+  claim result.trip == trip and result.mix == mix
+
   grader = Grader(trip, search.best_spans(trip, mix, trip.chutes - 1))
   Setup {
     trip,
@@ -79,5 +85,21 @@ pub fn Setup.new(trip: Trip, mix: Mix) -> Setup {
     settings: all_settings(trip, grader),
     unserved: shortage.find_unserved(trip, mix, grader),
     code: code_for(grader),
+  }
+}
+
+// Nobody is blamed unfairly. A rival chute takes a fish that the unserved buyer would refuse, and
+// an order that got the last chute has a chute.
+pub proof fn blame_is_fair(setup: Setup) {
+  claim every unserved in setup.unserved {
+    every chute in unserved.rivals {
+      setup.grader.chutes.has(chute) and not grader.fits(unserved.order, chute.species, chute.range)
+    }
+  }
+
+  claim every unserved in setup.unserved {
+    every order in unserved.last_served {
+      order != unserved.order and setup.grader.chutes.any(chute => chute.labels.has(order))
+    }
   }
 }
