@@ -15,13 +15,31 @@ pub fn save(out: Path, setups: [Setup], source: Path) {
 }
 
 fn save_mix(folder: Path, mix_sheets: [sheets.Sheet], source: Path) {
-  io.make_folders(folder)
-  for sheet in mix_sheets {
-    if io.is_same_file("{folder}/{sheet.file_name}", source) { fail WouldReplaceSource {} }
-  }
+  claim before io.remove(file, _) { io.is_same_file(file, source) returned false }
+  claim before io.save(file, _, _) { io.is_same_file(file, source) returned false }
 
   // The old sheets all go before any new one comes. A run that's cut short may then leave a sheet
   // missing, but never new settings beside old labels.
-  for sheet in mix_sheets { io.remove("{folder}/{sheet.file_name}") }
-  for sheet in mix_sheets { io.save("{folder}/{sheet.file_name}", sheet.text) }
+  claim before io.save(_, _, _) {
+    every sheet in mix_sheets { io.remove(path_of(sheet, folder), _) returned _ }
+  }
+
+  io.make_folders(folder)
+  for index, sheet in mix_sheets {
+    invariant every done in mix_sheets[..index] {
+      io.is_same_file(path_of(done, folder), source) returned false
+    }
+
+    if io.is_same_file(path_of(sheet, folder), source) { fail WouldReplaceSource {} }
+  }
+
+  for index, sheet in mix_sheets {
+    invariant every done in mix_sheets[..index] { io.remove(path_of(done, folder), _) returned _ }
+
+    io.remove(path_of(sheet, folder))
+  }
+
+  for sheet in mix_sheets { io.save(path_of(sheet, folder), sheet.text) }
 }
+
+fn path_of(sheet: sheets.Sheet, folder: Path) -> Path { "{folder}/{sheet.file_name}" }
