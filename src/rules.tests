@@ -1,0 +1,253 @@
+// Checks the rules in NOTES.md from the foreman's file to the text of the sheets, on trips with
+// real weights, any yields and awkward names. What's expected is worked out from the generated
+// values, without the program's conversion or its way of writing weights.
+import csv
+import ./setup { Setup }
+import ./sheets
+import ./trip_file
+import ./weights { Percent }
+
+const species_names: List<Text> = ["Cod", "Uer, \"stor\"", "Blåkveite"]
+const trim_names: List<Text> = ["H&G", "fillet"]
+
+type Species = Int where 0 <= it <= 1
+type Trim = Int where 0 <= it <= 1
+type Quarters = Int where 0 <= it <= 16
+type Nudge = Int where 0 <= it <= 1
+type Level = Int where 1 <= it <= 4
+type Chutes = Int where 2 <= it <= 8
+type Share = Int where 1 <= it <= 25
+
+// Limits are on or next to quarters of a kilogram, so that bands often touch or nearly do.
+type Limits { low: Quarters, nudge: Nudge, extra_width: Quarters }
+type DrawnOrder { species: Species, trim: Trim, limits: Limits, is_open: Bool, priority: Level }
+type DrawnCatch { species: Species, limits: Limits, share: Share }
+type MoreOrders = List<DrawnOrder> where it.size <= 7
+
+type DrawnTrip {
+  chutes: Chutes,
+  yields: [[Percent; 2]; 2],
+  orders: [DrawnOrder; 3],
+  more_orders: MoreOrders,
+  catches: [DrawnCatch; 4],
+}
+
+fn Limits.lightest(self) -> Int { 250 * @low + @nudge }
+fn Limits.end(self) -> Int { 250 * (@low + @extra_width + 1) }
+
+type Order {
+  name: Text,
+  buyer: Text,
+  species: Text,
+  trim: Text,
+  yield: Int,
+  low: Int,
+  end: Int?,
+  priority: Int,
+}
+
+fn Order.grade(self) -> Text {
+  if @end is some(end) { "{@low}-{end} g" } else { "{@low}+ g" }
+}
+
+fn Order.with_priority(self) -> Text { "{@name} (priority {@priority})" }
+
+fn DrawnTrip.listed_orders(self) -> List<Order> {
+  var orders = List<Order>()
+  for index, order in (copy @orders[..]) + @more_orders {
+    orders.push(Order {
+      name: "#{index}",
+      buyer: "Fisk & Sønn {index}",
+      species: species_names[order.species],
+      trim: trim_names[order.trim],
+      yield: @yields[order.species][order.trim],
+      low: order.limits.lightest(),
+      end: if order.is_open { none } else { order.limits.end() },
+      priority: order.priority,
+    })
+  }
+
+  orders
+}
+
+fn DrawnTrip.ranked_orders(self) -> List<Order> {
+  [1, 2, 3, 4].flat_map(priority => @listed_orders().filter(order => order.priority == priority))
+}
+
+fn DrawnTrip.setup(self, orders: [Order]) -> Setup {
+  var text = "chutes {@chutes}\n[species]\n"
+  for species, yields in @yields {
+    for trim, yield in yields {
+      percent = "{yield / 100},{(yield % 100).zero_pad(2)}%"
+      text += "{species_names[species]} | {trim_names[trim]} | {percent}\n"
+    }
+  }
+
+  text += "{species_names[2]}\n[orders]\n"
+  for order in orders {
+    text += "{order.name} | {order.buyer} | {order.species} | {order.trim} | {order.grade()} | "
+      + "{order.priority}\n"
+  }
+
+  text += "[mix test]\n"
+  for part in @catches {
+    text += "{species_names[part.species]} | {part.limits.lightest()}-{part.limits.end()} g | "
+      + "{part.share}%\n"
+  }
+
+  trip = trip_file.read(text) catch e { panic("the trip is valid") }
+  Setup(trip, trip.mixes[0])
+}
+
+fn sheet(setup: Setup, file_name: Str) -> Text {
+  found = sheets.all_for(setup).first_where(sheet => sheet.file_name == file_name)
+  found?.text else panic("the sheet is written")
+}
+
+// A row of settings.csv.
+type Row { species: Text, first: Int, last: Int?, chute: Int }
+
+fn number(cell: Str) -> Int { cell.to_int() else panic("the cell is a number") }
+
+fn rows_of(setup: Setup) -> List<Row> {
+  csv.rows(sheet(setup, "settings.csv"), ',')[1..].map(cells => Row {
+    species: cells[0],
+    first: number(cells[1]),
+    last: if cells[2] == "" { none } else { number(cells[2]) },
+    chute: number(cells[3]),
+  })
+}
+
+fn Row.weights(self) -> Text {
+  if @last is some(last) { "{@first} to {last} g" } else { "{@first} g and up" }
+}
+
+// Whether the lightest and the heaviest fish of the row both trim into the order's grade.
+fn Row.suits(self, order: Order) -> Bool {
+  if @species != order.species or @first * order.yield < order.low * 10_000 { return false }
+  end = order.end else return true
+  @last is some(last) and last * order.yield < end * 10_000
+}
+
+// Whether any fish of the row does. A band is wider than a gram, so none falls between two fish.
+fn Row.meets(self, order: Order) -> Bool {
+  @species == order.species
+    and not (@last is some(last) and last * order.yield < order.low * 10_000)
+    and not (order.end is some(end) and @first * order.yield >= end * 10_000)
+}
+
+// Returns the lines that aren't blank, with their columns parted by | in place of padding.
+fn plain_lines(text: Str) -> List<Text> {
+  text.lines().filter(line => not line.is_blank()).map(line => {
+    line.split_text("  ").map(cell => cell.trim()).filter(cell => cell != "").join("|")
+  })
+}
+
+const cut_line = "-".repeat(60) + "\n"
+
+test "the settings send every weight of every species to one chute that the grader has" (
+  drawn: DrawnTrip,
+) {
+  rows = rows_of(drawn.setup(drawn.listed_orders()))
+  names = species_names + ["(any other)"]
+  expect rows.all(row => names.has(row.species) and 1 <= row.chute <= drawn.chutes)
+  for name in names {
+    var next: Int? = 0
+    for row in rows.filter(row => row.species == name) {
+      expect row.first == next and row.first <= (row.last else row.first)
+      next = row.last.map(last => last + 1)
+    }
+
+    expect next is none
+  }
+}
+
+test "the cards and labels match the settings, and have just the orders that fit" (
+  drawn: DrawnTrip,
+) {
+  setup = drawn.setup(drawn.listed_orders())
+  rows = rows_of(setup)
+  footer = "Mix test, setup {setup.code}"
+  var cards = List<List<Text>>(), labels = List<List<Text>>()
+  for row in rows.filter(row => row.chute != drawn.chutes) {
+    expect row.chute == cards.size + 1
+    orders = drawn.ranked_orders().filter(order => row.suits(order))
+    expect not orders.is_empty()
+    var card: List<Text> = ["CHUTE {row.chute}: {row.species}", "Whole fish of {row.weights()}"]
+    for index, order in orders {
+      card.push("{index + 1}.|{order.name}|{order.buyer}|{order.trim} {order.grade()}")
+      labels.push([
+        order.buyer,
+        "Order {order.name}",
+        "{order.species}, {order.trim}",
+        "Grade {order.grade()}",
+        "Chute {row.chute}, setup {setup.code}",
+      ])
+    }
+
+    cards.push(card + [footer])
+  }
+
+  var last_card: List<Text> = ["CHUTE {drawn.chutes}: LEFTOVERS"]
+  for row in rows.filter(row => row.chute == drawn.chutes) {
+    last_card.push("{row.species}|{row.weights()}")
+  }
+
+  cards.push(last_card + [footer])
+  labels.push(["LEFTOVERS", "Ungraded", "Chute {drawn.chutes}, setup {setup.code}"])
+
+  // The instructions end in a colon, and sheets.tests has their wording.
+  expect cards == sheet(setup, "cards.txt")
+    .split_text(cut_line)
+    .map(card => { plain_lines(card).filter(line => not line.ends_with(":")) })
+
+  expect labels == sheet(setup, "labels.txt").split_text(cut_line).map(label => plain_lines(label))
+}
+
+test "the overview matches the settings, and names each unserved order with its displacers" (
+  drawn: DrawnTrip,
+) {
+  setup = drawn.setup(drawn.listed_orders())
+  (rows, ranked) = (rows_of(setup), drawn.ranked_orders())
+  graded = rows.filter(row => row.chute != drawn.chutes)
+  lines = plain_lines(sheet(setup, "overview.txt"))
+  for index, row in rows {
+    fitting = ranked.filter(order => row.suits(order)).map(order => order.name).join(", ")
+    line = lines[3 + index]
+    expect line.starts_with("{row.species}|{row.weights()}|{row.chute}|")
+    expect line.ends_with(if row.chute == drawn.chutes { "|(leftovers)" } else { "|{fitting}" })
+  }
+
+  var ending: List<Text> = ["UNSERVED ORDERS"]
+  for order in ranked {
+    chutes = graded.filter(row => row.suits(order)).map(row => "{row.chute}").join(", ")
+    listed = lines.filter(line => line.starts_with("{order.name}|"))
+    expect listed.map(line => line.split('|').get(4) else "")
+      == [if chutes == "" { "none" } else { chutes }]
+    if chutes != "" { continue }
+
+    product = "{order.species} {order.trim} {order.grade()}"
+    ending.push("{order.with_priority()}: {product} for {order.buyer}")
+    for row in graded.filter(row => row.meets(order)) {
+      rival = ranked.first_where(other => row.suits(other)) else panic("a chute has a label")
+      ending.push(
+        "Displaced by {rival.with_priority()}, whose grade {rival.grade()} takes {row.weights()} "
+          + "on chute {row.chute}."
+      )
+    }
+
+    // Who got the last chute is proved, and compared with a smaller grader in shortage.tests.
+    winners = ranked.filter(other => {
+      setup.unserved[0].last_served.any(winner => winner.name == other.name)
+    })
+
+    if not winners.is_empty() {
+      names = winners.map(winner => winner.with_priority()).join(" and ")
+      ending.push("Displaced by {names}, which got the last free chute.")
+    }
+  }
+
+  written = lines.filter(line => line != "This mix expects no fish in its band.")
+  if ending.size == 1 { ending = ["Every order has a chute."] }
+  expect written.last_items(ending.size) == ending
+}
