@@ -1,6 +1,6 @@
 // How much of an expected catch falls in a range of weights.
 import ./trip { Catch, Mix }
-import ./weights { Range }
+import ./weights { Range, is_in }
 
 // Amounts are counted in tiny parts of the catch, so that they add up exactly. Most round widths
 // divide this number, which keeps equal amounts equal.
@@ -8,9 +8,16 @@ const parts_per_hundredth = 720_720 * 10_000
 const whole_catch = weights.hundred_percent * parts_per_hundredth
 
 fn amount_in(part: Catch, range: Range) -> Int {
+  claim result >= 0
+
+  // Rounding never loses a catch altogether, however thin it is.
+  claim (result > 0) == any grams: Int { part.low <= grams < part.end and is_in(grams, range) }
+
   low = max(part.low, range.low)
   end = min(part.end, range.end else part.end)
   per_gram = part.share * parts_per_hundredth / (part.end - part.low)
+  prove per_gram > 0
+  prove if low < end { is_in(low, range) }
   if low < end { (end - low) * per_gram } else { 0 }
 }
 

@@ -24,3 +24,22 @@ test "nothing is expected of other species or weights" {
 }
 
 test "one gram of the thinnest catch still counts" { expect share("ling", 5, 6) == "<0.1%" }
+
+type Light = Int where 0 <= it <= 100
+
+test "an amount is the catch's share of each gram, added up and rounded down by under a part each" (
+  part: Catch,
+  above_low: Light,
+  width: Light,
+) {
+  low = max(part.low + above_low - 50, 0)
+  range = Range { low, end: low + width + 1 }
+  var inside = 0
+  for grams in low..=low + width {
+    if part.low <= grams < part.end { inside += 1 }
+  }
+
+  exact = inside * part.share * parts_per_hundredth / (part.end - part.low)
+  found = amount(Mix { name: "test", catches: [part] }, part.species, range)
+  expect exact - inside <= found <= exact
+}

@@ -2,6 +2,7 @@
 // real weights, any yields and awkward names. What's expected is worked out from the generated
 // values, without the program's conversion or its way of writing weights.
 import csv
+import ./forecast
 import ./setup { Setup }
 import ./sheets
 import ./trip_file
@@ -250,4 +251,29 @@ test "the overview matches the settings, and names each unserved order with its 
   written = lines.filter(line => line != "This mix expects no fish in its band.")
   if ending.size == 1 { ending = ["Every order has a chute."] }
   expect written.last_items(ending.size) == ending
+}
+
+// Returns the catch that goes to orders of this priority or a more urgent one, and how many of them
+// get some.
+fn urgent_gains(setup: Setup, priority: Int) -> (Int, Int) {
+  var amount = 0, served = Set<Text>()
+  for chute in setup.grader.chutes {
+    fish = forecast.amount(setup.mix, chute.species, chute.range)
+    urgent = chute.labels.filter(order => order.priority <= priority)
+    if fish == 0 or urgent.is_empty() { continue }
+    amount += fish
+    served.extend(urgent.map(order => order.name))
+  }
+
+  (amount, served.size)
+}
+
+test "urgent orders do just as well as if the less urgent weren't listed" (drawn: DrawnTrip) {
+  orders = drawn.listed_orders()
+  with_all = drawn.setup(orders)
+  for priority in 1..=3 {
+    urgent = orders.filter(order => order.priority <= priority)
+    if urgent.is_empty() { continue }
+    expect urgent_gains(with_all, priority) == urgent_gains(drawn.setup(urgent), priority)
+  }
 }
