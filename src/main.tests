@@ -83,6 +83,9 @@ test "a mistake in the file exits with 1, and a missing file with 2" with scenar
       stderr: "chutes: trip:6: 'Hyse' isn't listed under [species] above\n",
     }
 
+    write_file("trip", "")
+    expect run_command("trip").stderr.starts_with("chutes: trip: the file lacks the number of")
+    expect run_command("trip --chutes 3").exit_code == 2
     expect run_command("x")
       == CommandResult { exit_code: 2, stderr: "chutes: \"x\": no such file or folder\n" }
     expect run_command("--help").stdout.contains("usage")
