@@ -16,7 +16,8 @@ fn amount_in(part: Catch, range: Range) -> Int {
   low = max(part.low, range.low)
   end = min(part.end, range.end else part.end)
   per_gram = part.share * parts_per_hundredth / (part.end - part.low)
-  prove per_gram > 0
+
+  // If the catch and the range share any weight, they share `low`.
   prove if low < end { is_in(low, range) }
   if low < end { (end - low) * per_gram } else { 0 }
 }

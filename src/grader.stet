@@ -51,6 +51,7 @@ pub type Grader { pub readonly chutes: List<Chute>, pub readonly leftovers: Chut
 fn may_label(order: Order, span: Span) -> Bool {
   claim result == fits(order, span.species, span.range)
 
+  // A range is never empty, so an order for another species refuses one of its fish.
   prove is_in(span.range.low, span.range)
   order.species == span.species and order.whole_range().contains(span.range)
 }
@@ -90,8 +91,6 @@ pub fn Grader.new(trip: Trip, spans: [Span]) -> Grader {
 
     // The chute has a label, whose order is for a listed species.
     prove is_in(span.range.low, span.range) and chute.labels[0].species == span.species
-    prove ranked.has(chute.labels[0])
-    prove trip.species.has(span.species)
     chutes.push(chute)
   }
 

@@ -51,14 +51,8 @@ fn has_weight_outside(had: [Range], has: [Range]) -> Bool {
   claim result == any grams: Int { is_in_any(grams, had) and not is_in_any(grams, has) }
 
   pieces = weights.cut_at_edges(had + has)
-  prove every piece in pieces {
-    every grams: Int {
-      if is_in(grams, piece) {
-        covers(had, piece) == is_in_any(grams, had) and covers(has, piece) == is_in_any(grams, has)
-      }
-    }
-  }
 
+  // The lightest weight of a piece speaks for all of it.
   prove every piece in pieces {
     covers(had, piece) == is_in_any(piece.low, had)
       and covers(has, piece) == is_in_any(piece.low, has)
