@@ -20,6 +20,7 @@ type Reader {
   species: List<Text> = [],
   trims: List<Trim> = [],
   orders: List<Order> = [],
+  order_keys: Set<Text> = Set(),
   mixes: List<Mix> = [],
 }
 
@@ -114,7 +115,7 @@ fn Reader.read_species(edit self, cells: [Str]) {
 fn Reader.read_order(edit self, cells: [Str]) {
   [name, buyer, species_name, trim_name, band, priority_text] = cells
     else fail BadLine { message: "expected order | buyer | species | trim | band | priority" }
-  if @orders.any(order => is_same_name(order.name, name)) {
+  if not @order_keys.add(name_key(name)) {
     fail BadLine { message: "there's already an order {name}" }
   }
 

@@ -67,6 +67,7 @@ test "a mistake is reported with its line" {
     ("kg | 2", "kg | 0", "6: '0' isn't a priority"),
     ("kg | 2", "kg", "6: expected order | buyer"),
     ("# A comment.", "#1042 | B | tusk | H&G | 1-2 kg | 1", "7: there's already an order #1042"),
+    ("#1042", "A 1 | B | blåkveite | H&G | 1-2 kg | 1\na  1", "7: there's already an order a  1"),
     ("vår", "../up", "8: a mix's name can only have"),
     ("1-4 kg", "4+ kg", "9: a catch needs an upper weight"),
     (" | 60%", "", "9: expected species | whole weights"),
