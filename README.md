@@ -71,18 +71,41 @@ most: 100 take about 3 s, and 200 about 45 s.
 
 Proved, for the setup that the sheets are written from:
 - A whole fish is in a converted range exactly when its trimmed weight, unrounded, is in the band.
-- Every whole-gram weight of every species goes to exactly one chute, counting the leftovers.
+- Every whole-gram weight of every listed species, and of `(any other)`, has exactly one setting.
+  That names a chute which the grader has, counting the leftovers.
+- The settings send a fish to a chute exactly when it's of that chute's species and in its range,
+  which are what the card shows. Every other fish goes to the leftovers.
 - Every fish that's sent to a chute is of the species, and trims into the grade, on each of that
   chute's labels.
+- A chute has the label of every order that accepts all its fish, and no other. The labels go by
+  priority, and then as they're listed.
 - An order is listed as unserved exactly when no chute carries its label.
+- The chutes that are named as displacing it are exactly those that take a fish which its buyer
+  would accept. Each of them also takes a fish that the buyer would refuse.
+- The orders that are named as getting the last chute are exactly those that lose some weight when
+  the mix is planned again with fewer chutes. Each of them has a chute, and none is named while a
+  chute is unused.
+
+Proved, for saving a mix:
+- No sheet is written until all the mix's old sheets have been removed.
+- No file is removed or written until it has been found not to be the foreman's own.
+
+The proofs start from the trip as it was read, and end before the setup is put into words. They hold
+for whichever ranges the search picks, and don't say that it picks well, or that a run finishes.
 
 Checked on every run, which stops before it saves anything if a check fails:
-- The setup fits the grader's chutes, each chute in use has a label, and no two chutes overlap.
+- No species is in the trip twice or is called `(any other)`, and each order's species is listed.
+- Each chute in use has a label, and no two chutes overlap.
 - Each unserved order has something that displaced it.
 
 Only tested:
 - The setup is the best by aims 1 to 4, which is compared with trying every setup on small trips.
-  Aim 5, and that ordered fish reach their chutes and not the leftovers, have tests of their own.
-- The right orders are named as displacing another.
-- Reading the file, the expected shares, and putting the setup into words on the sheets.
+  Aim 5, and that ordered fish get chutes when there are enough, have tests of their own.
+- The more urgent orders, taken together, get as much of the catch as if the rest weren't listed,
+  and as many of them get some.
+- The second plan, which finds who got the last chute, is the one for exactly one chute fewer.
+- The sheets say what the setup does, including which order is named for a displacing chute. All
+  four are read back and compared with each other and with the orders, on generated trips.
+- Reading the file, the expected shares, and that the setup code changes with the setup. Two setups
+  have the same code by chance about once in 17 million.
 - A failing disk, a crash or a second run never leaves sheets of two setups in one mix's folder.
