@@ -88,7 +88,7 @@ Proved, for the setup that the sheets are written from:
 
 Proved, for saving a mix:
 - No sheet is written until all the mix's old sheets have been removed.
-- No file is removed or written until it has been found not to be the foreman's own.
+- No sheet is removed or written until it has been found not to be the foreman's own file.
 
 The proofs start from the trip as it was read, and end before the setup is put into words. They hold
 for whichever ranges the search picks, and don't say that it picks well, or that a run finishes.
