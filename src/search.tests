@@ -1,5 +1,6 @@
 import ./notation
 import ./samples { SmallTrip, accepts, heaviest_edge, trip_with }
+import ./trip_file
 
 fn chosen(chutes: Int, orders: [Str]) -> Text {
   trip = trip_with(10, orders)
@@ -124,4 +125,28 @@ test "a spare chute isn't used for a cut that helps nobody" {
 test "a range gives up weights that aren't expected, if that serves another order" {
   orders = ["A | x | cod | round | 4+ kg | 1", "B | x | cod | round | 3-6 kg | 2"]
   expect chosen(1, orders) == "cod 4000 to 5999 g"
+}
+
+test "equal shares are a tie, however their weights are spread" {
+  (orders, winner) = each(
+    ("A | x | cod | round | 0+ kg | 1\nB | x | ling | round | 0+ kg | 1", "cod"),
+    ("B | x | ling | round | 0+ kg | 1\nA | x | cod | round | 0+ kg | 1", "ling"),
+    (
+      "A | x | cod | round | 0+ kg | 1\nB | x | ling | round | 0+ kg | 1\n"
+        + "C | y | ling | round | 0+ kg | 1",
+      "ling",
+    ),
+  )
+  trip = trip_file.read("""
+    chutes 2
+    [species]
+    cod | round | 100%
+    ling | round | 100%
+    [orders]
+    {orders}
+    [mix test]
+    cod | 1-5 kg | 40%
+    ling | 0,3-3 kg | 40%
+    """)
+  expect best_spans(trip, trip.mixes[0], 1).map(span => span.species) == [winner]
 }
