@@ -10,6 +10,11 @@ const whole_catch = weights.hundred_percent * parts_per_hundredth
 fn amount_in(part: Catch, range: Range) -> Int {
   claim result >= 0
 
+  // Nothing is rounded: each gram of the catch gets an equal part of its share.
+  claim result * (part.end - part.low)
+    == part.share * parts_per_hundredth
+      * max(min(part.end, range.end else part.end) - max(part.low, range.low), 0)
+
   // Rounding never loses a catch altogether, however thin it is.
   claim (result > 0) == any grams: Int { part.low <= grams < part.end and is_in(grams, range) }
 

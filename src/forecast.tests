@@ -27,7 +27,7 @@ test "one gram of the thinnest catch still counts" { expect share("ling", 5, 6) 
 
 type Light = Int where 0 <= it <= 100
 
-test "an amount is the catch's share of each gram, added up and rounded down by under a part each" (
+test "an amount is the catch's share of each gram, added up with no rounding" (
   part: Catch,
   above_low: Light,
   width: Light,
@@ -39,7 +39,6 @@ test "an amount is the catch's share of each gram, added up and rounded down by 
     if part.low <= grams < part.end { inside += 1 }
   }
 
-  exact = inside * part.share * parts_per_hundredth / (part.end - part.low)
   found = amount(Mix { name: "test", catches: [part] }, part.species, range)
-  expect exact - inside <= found <= exact
+  expect found * (part.end - part.low) == inside * part.share * parts_per_hundredth
 }

@@ -150,3 +150,24 @@ test "equal shares are a tie, however their weights are spread" {
     """)
   expect best_spans(trip, trip.mixes[0], 1).map(span => span.species) == [winner]
 }
+
+type Share = Int where 1 <= it <= 100
+type Spreads = List<(trip.Catch, Share)> where 1 <= it.size <= 20
+
+test "orders for whole species are ranked by the listed shares, at any weights" (
+  cod: Spreads,
+  ling: [trip.Catch; 2],
+  extra: Bool,
+) {
+  // Ling has as much of the catch as cod, or 0.01% more.
+  var catches = cod.map(((part, share)) => trip.Catch { ..part, species: "cod", share })
+  catches.push(trip.Catch { ..ling[0], species: "ling", share: catches.sum(part => part.share) })
+  if extra {
+    catches.push(trip.Catch { ..ling[1], species: "ling", share: 1 })
+  }
+
+  (first, second) = each(("cod", "ling"), ("ling", "cod"))
+  orders = ["A | x | {first} | round | 0+ kg | 1", "B | x | {second} | round | 0+ kg | 1"]
+  spans = best_spans(trip_with(2, orders), Mix { name: "test", catches }, 1)
+  expect spans.map(span => span.species) == [if extra { "ling" } else { first }]
+}
