@@ -45,7 +45,6 @@ SPEC.md is a short brief. These are the choices that its owner is most likely to
 - Chutes are numbered by species, as listed, and then by weight. No chute is used for a cut that
   helps nobody, so one may be unused while an order that needs two more is unserved.
 - Orders of one priority on a chute are filled as they're listed.
-- Expected shares that differ by less than a millionth of the catch may be ranked either way. That
-  margin grows in proportion if the widths of a mix's lines add up to more than 72 tonnes.
+- Expected shares are compared exactly, so two that print alike may not be a tie.
 - Saving replaces a mix's four files, but never the foreman's own file. The folder of a mix that's
   no longer listed is left alone. If saving is cut short, sheets may be missing until the next run.

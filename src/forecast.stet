@@ -1,44 +1,80 @@
 // How much of an expected catch falls in a range of weights.
+import big { Integer }
 import ./trip { Catch, Mix }
 import ./weights { Range, is_in }
 
-// Amounts are counted in tiny parts of the catch, so that they add up exactly. Most round widths
-// divide this number, which keeps equal amounts equal.
-const parts_per_hundredth = 720_720 * 10_000
-const whole_catch = weights.hundred_percent * parts_per_hundredth
+// An amount is a count of parts of the catch. Nothing is rounded, so equal shares are always a tie.
+pub type Amount = Integer
 
-fn amount_in(part: Catch, range: Range) -> Int {
-  claim result >= 0
+type PartCount = Integer where not it.is_zero() and not it.negative
+
+// The parts are small enough for each gram of each catch to have a whole number of them.
+pub type Forecast { catches: List<Catch>, parts_per_hundredth: PartCount }
+
+pub fn nothing() -> Amount { Integer.from_int(0) }
+
+pub fn total(amounts: [Amount]) -> Amount {
+  var sum = nothing()
+  for amount in amounts { sum = sum.add(amount) }
+  sum
+}
+
+fn divide(parts: Integer, width: Int) -> big.Division {
+  require width > 0
+  claim result.quotient.value() * width + result.remainder.value() == parts.value()
+
+  parts.div_rem_floor(Integer.from_int(width)) else panic("the width isn't zero")
+}
+
+pub fn Forecast.new(mix: Mix) -> Forecast {
+  // This becomes the least common multiple of the widths.
+  var parts = Integer.from_int(1)
+  for part in mix.catches {
+    width = part.end - part.low
+    left_over = divide(parts, width).remainder.to_int() else panic("it's less than the width")
+    parts = parts.mul_int(width / width.gcd(left_over))
+  }
+
+  Forecast { catches: mix.catches, parts_per_hundredth: parts }
+}
+
+fn amount_in(part: Catch, range: Range, parts_per_hundredth: PartCount) -> Amount {
+  claim result.value() >= 0
 
   // Nothing is rounded: each gram of the catch gets an equal part of its share.
-  claim result * (part.end - part.low)
-    == part.share * parts_per_hundredth
+  claim result.value() * (part.end - part.low)
+    == part.share * parts_per_hundredth.value()
       * max(min(part.end, range.end else part.end) - max(part.low, range.low), 0)
 
-  // Rounding never loses a catch altogether, however thin it is.
-  claim (result > 0) == any grams: Int { part.low <= grams < part.end and is_in(grams, range) }
+  // No catch is lost altogether, however thin it is.
+  claim (result.value() > 0)
+    == any grams: Int { part.low <= grams < part.end and is_in(grams, range) }
 
   low = max(part.low, range.low)
   end = min(part.end, range.end else part.end)
-  per_gram = part.share * parts_per_hundredth / (part.end - part.low)
+  if low >= end { return Integer.from_int(0) }
 
-  // If the catch and the range share any weight, they share `low`.
-  prove if low < end { is_in(low, range) }
-  if low < end { (end - low) * per_gram } else { 0 }
+  // The catch and the range share this weight.
+  prove is_in(low, range)
+  per_gram = divide(parts_per_hundredth, part.end - part.low)
+  if not per_gram.remainder.is_zero() { panic("the parts don't divide evenly over a catch") }
+  per_gram.quotient.mul_int(part.share * (end - low))
 }
 
-pub fn amount(mix: Mix, species: Str, range: Range) -> Int {
-  mix.catches.sum(part => if part.species == species { amount_in(part, range) } else { 0 })
+pub fn Forecast.amount(self, species: Str, range: Range) -> Amount {
+  catches = @catches.filter(part => part.species == species)
+  total(catches.map(part => amount_in(part, range, @parts_per_hundredth)))
 }
 
 // Returns the amount that the mix's shares leave over.
-pub fn unlisted(mix: Mix) -> Int {
-  whole_catch - mix.catches.sum(part => part.share) * parts_per_hundredth
+pub fn Forecast.unlisted(self) -> Amount {
+  @parts_per_hundredth.mul_int(weights.hundred_percent - @catches.sum(part => part.share))
 }
 
 // Gives an amount as a percentage of the catch. Only nothing at all is shown as 0%.
-pub fn share_text(parts: Int) -> Text {
-  if parts == 0 { return "0%" }
-  tenths = (parts * 1000 + whole_catch / 2) / whole_catch
+pub fn Forecast.share_text(self, amount: Amount) -> Text {
+  if amount.is_zero() { return "0%" }
+  tenths = amount.div_rounded(@parts_per_hundredth.mul_int(10), :half_up)?.to_int()
+    else panic("an amount is at most the whole catch")
   if tenths == 0 { "<0.1%" } else { "{tenths / 10}.{tenths % 10}%" }
 }

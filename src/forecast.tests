@@ -8,7 +8,8 @@ fn share(species: Str, low: weights.Grams, end: weights.Grams?) -> Text {
     ],
   }
 
-  share_text(amount(mix, species, Range { low, end }))
+  expected = Forecast(mix)
+  expected.share_text(expected.amount(species, Range { low, end }))
 }
 
 test "a share is spread evenly over its weights, and overlapping shares add up" {
@@ -29,6 +30,7 @@ type Light = Int where 0 <= it <= 100
 
 test "an amount is the catch's share of each gram, added up with no rounding" (
   part: Catch,
+  others: List<Catch>,
   above_low: Light,
   width: Light,
 ) {
@@ -39,6 +41,9 @@ test "an amount is the catch's share of each gram, added up with no rounding" (
     if part.low <= grams < part.end { inside += 1 }
   }
 
-  found = amount(Mix { name: "test", catches: [part] }, part.species, range)
-  expect found * (part.end - part.low) == inside * part.share * parts_per_hundredth
+  // The other catches have a say in how small the parts are.
+  catches = others.filter(other => other.species != part.species) + [part]
+  expected = Forecast(Mix { name: "test", catches })
+  expect expected.amount(part.species, range).mul_int(part.end - part.low)
+    == expected.parts_per_hundredth.mul_int(inside * part.share)
 }

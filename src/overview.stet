@@ -1,6 +1,6 @@
 // The foreman's sheet: the grader's settings, what each order gets, and which orders get nothing.
 import unicode
-import ./forecast { share_text }
+import ./forecast { Amount }
 import ./grader { Chute }
 import ./notation { band_text, range_text }
 import ./setup { Setup }
@@ -14,8 +14,8 @@ const legend = """
 
 fn names(orders: [Order]) -> Text { orders.map(order => order.name).join(", ") }
 
-fn expected(setup: Setup, chutes: [Chute]) -> Int {
-  chutes.sum(chute => forecast.amount(setup.mix, chute.species, chute.range))
+fn expected(setup: Setup, chutes: [Chute]) -> Amount {
+  forecast.total(chutes.map(chute => setup.forecast.amount(chute.species, chute.range)))
 }
 
 fn settings_table(setup: Setup) -> Text {
@@ -23,11 +23,11 @@ fn settings_table(setup: Setup) -> Text {
   for setting in setup.settings {
     chute = setup.grader.chutes.first_where(chute => chute.number == setting.chute)
     purpose = if chute is some(used) { names(used.labels) } else { "(leftovers)" }
-    share = share_text(
+    share = setup.forecast.share_text(
       if setting.species == other_species {
-        forecast.unlisted(setup.mix)
+        setup.forecast.unlisted()
       } else {
-        forecast.amount(setup.mix, setting.species, setting.range)
+        setup.forecast.amount(setting.species, setting.range)
       }
     )
 
@@ -51,16 +51,16 @@ fn order_row(setup: Setup, order: Order) -> List<Text> {
   chutes = shortage.chutes_for(setup.grader, order)
   offered = expected(setup, chutes)
   first_call = expected(setup, chutes.filter(chute => chute.labels[0] == order))
-  in_band = forecast.amount(setup.mix, order.species, order.whole_range())
+  in_band = setup.forecast.amount(order.species, order.whole_range())
   [
     order.name,
     "{order.priority}",
     order.product(),
     range_text(order.whole_range()),
     if chutes.is_empty() { "none" } else { chutes.map(chute => "{chute.number}").join(", ") },
-    share_text(first_call),
-    share_text(offered - first_call),
-    share_text(in_band - offered),
+    setup.forecast.share_text(first_call),
+    setup.forecast.share_text(offered.sub(first_call)),
+    setup.forecast.share_text(in_band.sub(offered)),
   ]
 }
 
@@ -97,7 +97,7 @@ fn explanation(setup: Setup, unserved: Unserved) -> Text {
     text += "  Displaced by {winners}, which got the last free chute.\n"
   }
 
-  if forecast.amount(setup.mix, order.species, order.whole_range()) == 0 {
+  if setup.forecast.amount(order.species, order.whole_range()).is_zero() {
     text += "  This mix expects no fish in its band.\n"
   }
 

@@ -2,7 +2,7 @@
 // real weights, any yields and awkward names. What's expected is worked out from the generated
 // values, without the program's conversion or its way of writing weights.
 import csv
-import ./forecast
+import ./forecast { Amount }
 import ./setup { Setup }
 import ./sheets
 import ./trip_file
@@ -255,13 +255,13 @@ test "the overview matches the settings, and names each unserved order with its 
 
 // Returns the catch that goes to orders of this priority or a more urgent one, and how many of them
 // get some.
-fn urgent_gains(setup: Setup, priority: Int) -> (Int, Int) {
-  var amount = 0, served = Set<Text>()
+fn urgent_gains(setup: Setup, priority: Int) -> (Amount, Int) {
+  var amount = forecast.nothing(), served = Set<Text>()
   for chute in setup.grader.chutes {
-    fish = forecast.amount(setup.mix, chute.species, chute.range)
+    fish = setup.forecast.amount(chute.species, chute.range)
     urgent = chute.labels.filter(order => order.priority <= priority)
-    if fish == 0 or urgent.is_empty() { continue }
-    amount += fish
+    if fish.is_zero() or urgent.is_empty() { continue }
+    amount = amount.add(fish)
     served.extend(urgent.map(order => order.name))
   }
 

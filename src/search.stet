@@ -3,7 +3,7 @@
 // Each species is cut into pieces at the edges of its orders' ranges. A chute takes one piece, or a
 // run of pieces that some order's grade contains. The search walks through the pieces and keeps the
 // best draft for each state that could matter later, so its answer is the best there is.
-import ./forecast
+import ./forecast { Amount, Forecast }
 import ./trip { Mix, Priority, Trip }
 import ./weights { Range }
 
@@ -11,17 +11,24 @@ pub data Span { species: Text, range: Range }
 
 // A piece, or a run of them. `orders` has the ranks of the orders whose grades contain it, in
 // order.
-type Run { span: Span, orders: List<Size>, amount: Int, pieces: Int }
+type Run { span: Span, orders: List<Size>, amount: Amount, pieces: Int }
 
 // An order's rank is its place by priority, and then by its line in the file. Its level is its
 // priority's place among the priorities in use.
 type Ranking { level_of: List<Size>, levels: Size }
 
-// Scores are compared entry by entry, and the first difference decides. In order, the entries are:
-// - for each level, the catch on which it has first call, and then the orders that get some catch
-// - for each level, the catch that its orders may pack, added up over those orders
-// - for each order, the pieces that it may pack, which puts spare chutes to use and settles ties
-type Score = List<Int>
+// The catch on which a level has first call, and how many of its orders get some catch.
+type Supply { first_call: Amount, served: Int }
+
+// What some chutes are worth. Scores are compared entry by entry, and the first difference decides.
+type Score {
+  // For each level.
+  supplies: List<Supply>,
+  // For each level, the catch that its orders may pack, added up over those orders.
+  packable: List<Amount>,
+  // For each order, the pieces that it may pack, which puts spare chutes to use and settles ties.
+  pieces: List<Int>,
+}
 
 type Draft { spans: List<Span>, score: Score }
 
@@ -45,17 +52,59 @@ fn Ranking.new(priorities: [Priority]) -> Ranking {
   Ranking { level_of, levels: distinct.size }
 }
 
-fn Ranking.empty_score(self) -> Score { List.filled(3 * @levels + @level_of.size, 0) }
-
-// Adds what a chute for this run is worth.
-fn Ranking.credit(self, edit score: Score, run: Run, already_served: [Size]) {
-  score[2 * @level_of[run.orders[0]]] += run.amount
-  for rank in run.orders {
-    level = @level_of[rank]
-    if run.amount > 0 and not already_served.has(rank) { score[2 * level + 1] += 1 }
-    score[2 * @levels + level] += run.amount
-    score[3 * @levels + rank] += run.pieces
+fn Ranking.empty_score(self) -> Score {
+  Score {
+    supplies: List.filled(@levels, Supply { first_call: forecast.nothing(), served: 0 }),
+    packable: List.filled(@levels, forecast.nothing()),
+    pieces: List.filled(@level_of.size, 0),
   }
+}
+
+// Returns the score's supplies once this run has a chute too.
+fn Ranking.supplies_with(self, score: Score, run: Run, already_served: [Size]) -> List<Supply> {
+  var supplies = score.supplies
+  if run.amount.is_zero() { return supplies }
+  edit most_urgent = supplies[@level_of[run.orders[0]]]
+  most_urgent.first_call = most_urgent.first_call.add(run.amount)
+  for rank in run.orders {
+    if not already_served.has(rank) { supplies[@level_of[rank]].served += 1 }
+  }
+
+  supplies
+}
+
+// Returns the whole score once this run has a chute too, given its new supplies.
+fn Ranking.score_with(self, score: Score, run: Run, take supplies: List<Supply>) -> Score {
+  var packable = score.packable, pieces = score.pieces
+  for rank in run.orders { pieces[rank] += run.pieces }
+  for ranks in run.orders.chunks_by(rank => @level_of[rank]) {
+    edit amount = packable[@level_of[ranks[0]]]
+    amount = amount.add(run.amount.mul_int(ranks.size))
+  }
+
+  Score { supplies, packable, pieces }
+}
+
+fn is_better_supplied(supplies: [Supply], rivals: [Supply]) -> Bool {
+  for level, supply in supplies {
+    rival = rivals[level]
+    if supply.first_call != rival.first_call {
+      return supply.first_call.compare(rival.first_call) > 0
+    }
+
+    if supply.served != rival.served { return supply.served > rival.served }
+  }
+
+  false
+}
+
+fn Score.beats(self, rival: Score) -> Bool {
+  if @supplies != rival.supplies { return is_better_supplied(@supplies, rival.supplies) }
+  for level, amount in @packable {
+    if amount != rival.packable[level] { return amount.compare(rival.packable[level]) > 0 }
+  }
+
+  @pieces > rival.pieces
 }
 
 // Returns none if no grade contains both runs.
@@ -67,11 +116,11 @@ fn Run.merged_with(self, next: Run) -> Run? {
     range: Range { low: @span.range.low, end: next.span.range.end },
   }
 
-  Run { span, orders, amount: @amount + next.amount, pieces: @pieces + next.pieces }
+  Run { span, orders, amount: @amount.add(next.amount), pieces: @pieces + next.pieces }
 }
 
 // Returns the pieces that some order wants, by species and then by weight.
-fn cut_into_pieces(species: [Text], wanted: [Span], mix: Mix) -> List<Run> {
+fn cut_into_pieces(species: [Text], wanted: [Span], expected: Forecast) -> List<Run> {
   var pieces = List<Run>()
   for name in species {
     ranges = wanted.filter(span => span.species == name).map(span => span.range)
@@ -82,7 +131,7 @@ fn cut_into_pieces(species: [Text], wanted: [Span], mix: Mix) -> List<Run> {
       }
 
       if orders.is_empty() { continue }
-      amount = forecast.amount(mix, name, range)
+      amount = expected.amount(name, range)
       pieces.push(Run { span: Span { species: name, range }, orders, amount, pieces: 1 })
     }
   }
@@ -96,7 +145,7 @@ fn orders_at(pieces: [Run], at: Size) -> List<Size> {
 
 fn is_better(score: Score, state: State, drafts: Drafts) -> Bool {
   rival = drafts.get(state) else return true
-  score > rival.score
+  score.beats(rival.score)
 }
 
 // Continues each draft by sending a piece to the leftovers.
@@ -126,10 +175,16 @@ fn give_chute(
   continuing = run.orders.filter(rank => next_orders.has(rank))
   for state, draft in drafts {
     if state.chutes_used == chutes { continue }
-    var score = draft.score
-    ranking.credit(edit score, run, state.served)
-    served = continuing.filter(rank => run.amount > 0 or state.served.has(rank))
+    served = continuing.filter(rank => not run.amount.is_zero() or state.served.has(rank))
     next = State { chutes_used: state.chutes_used + 1, served }
+
+    // Most drafts lose on their supplies, so the rest of the score isn't worked out for them.
+    supplies = ranking.supplies_with(draft.score, run, state.served)
+    if into.get(next) is some(rival) and is_better_supplied(rival.score.supplies, supplies) {
+      continue
+    }
+
+    score = ranking.score_with(draft.score, run, supplies)
     if is_better(score, next, into) {
       into[next] = Draft { spans: draft.spans + [run.span], score }
     }
@@ -145,7 +200,7 @@ pub fn best_spans(trip: Trip, mix: Mix, chutes: Int) -> List<Span> {
   ranked = trip.ranked_orders()
   ranking = Ranking(ranked.map(order => order.priority))
   wanted = ranked.map(order => Span { species: order.species, range: order.whole_range() })
-  pieces = cut_into_pieces(trip.species, wanted, mix)
+  pieces = cut_into_pieces(trip.species, wanted, Forecast(mix))
 
   // The drafts at an index have decided all the pieces before it.
   var decided = List.filled(pieces.size + 1, Drafts())
@@ -170,7 +225,8 @@ pub fn best_spans(trip: Trip, mix: Mix, chutes: Int) -> List<Span> {
   }
 
   finished = decided[pieces.size].values()
-  best = finished.max_by(draft => (draft.score, -draft.spans.size))
-    else panic("a draft with no chutes always finishes")
+  unbeaten = finished.filter(draft => not finished.any(rival => rival.score.beats(draft.score)))
+  best =
+    unbeaten.min_by(draft => draft.spans.size) else panic("a draft with no chutes always finishes")
   best.spans
 }

@@ -1,6 +1,7 @@
 // Everything that's decided for one catch mix. All of the mix's sheets are written from this.
 import codec
 import sha256
+import ./forecast { Forecast }
 import ./grader { Grader, Setting, is_labeled_from, takes }
 import ./notation
 import ./search
@@ -11,6 +12,7 @@ import ./weights { is_in }
 pub type Setup {
   pub readonly trip: Trip,
   pub readonly mix: Mix,
+  pub readonly forecast: Forecast,
   pub readonly grader: Grader,
   // The grader's whole program, by species as they're listed, and last for any other.
   pub readonly settings: List<Setting>,
@@ -81,6 +83,7 @@ pub fn Setup.new(trip: Trip, mix: Mix) -> Setup {
   Setup {
     trip,
     mix,
+    forecast: Forecast(mix),
     grader,
     settings: all_settings(trip, grader),
     unserved: shortage.find_unserved(trip, mix, grader),

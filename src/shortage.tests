@@ -1,4 +1,4 @@
-import ./forecast
+import ./forecast { Forecast }
 import ./samples { SmallTrip, heaviest_edge, trip_with }
 
 fn best_grader(trip: Trip) -> Grader {
@@ -58,7 +58,7 @@ test "an expected order isn't left for the leftovers while a less urgent one has
   for unserved in unserved_in(trip) {
     order = unserved.order
     if unserved.rivals.is_empty()
-        and forecast.amount(trip.mixes[0], order.species, order.whole_range()) > 0 {
+        and Forecast(trip.mixes[0]).amount(order.species, order.whole_range()).sign() > 0 {
       expect best_grader(trip).chutes.all(chute => chute.labels[0].priority <= order.priority)
     }
   }
