@@ -94,3 +94,17 @@ test "a damaged file is read or refused, without a crash" (position: u16, new_by
   if new_byte is some(byte) { input[index] = byte } else { input.truncate(index) }
   _ = mistake_in(input.utf8_lossy())
 }
+
+test "an order stays commented out behind a no-break space or a byte-order mark" {
+  comment = each("#\u{a0}", "\u{feff}# ")
+  canceled = "{comment}B | Vigo | blåkveite | H&G | 3+ kg | 1"
+  expect read(valid.replace("# A comment.", canceled)) == read(valid)
+}
+
+test "a no-break space before a unit is a space" {
+  expect mistake_in(valid.replace(" kg", "\u{a0}kg").replace("%", "\u{a0}%")) == "none"
+}
+
+test "a column with nothing to see in it is empty" {
+  expect mistake_in(valid.replace("Fisk & Sønn", "\u{200b}")) == "6: a column is empty"
+}
