@@ -108,3 +108,53 @@ test "a no-break space before a unit is a space" {
 test "a column with nothing to see in it is empty" {
   expect mistake_in(valid.replace("Fisk & Sønn", "\u{200b}")) == "6: a column is empty"
 }
+
+// Names are kept as they're typed, so they're compared by their keys.
+fn Order.keyed(self) -> Order {
+  Order {
+    ..self,
+    name: name_key(@name),
+    buyer: name_key(@buyer),
+    species: name_key(@species),
+    trim: name_key(@trim),
+  }
+}
+
+// Returns none if the file is refused.
+fn keyed_trip(text: Str) -> Trip? {
+  trip = read(text) catch _ { return none }
+  Trip {
+    chutes: trip.chutes,
+    species: trip.species.map(name => name_key(name)),
+    orders: trip.orders.map(order => order.keyed()),
+    mixes: trip.mixes.map(mix => Mix {
+      ..mix,
+      catches: mix.catches.map(part => Catch { ..part, species: name_key(part.species) }),
+    }),
+  }
+}
+
+test "files that look the same are read the same, wherever an odd character is" {
+  (odd, looks_like) = each(
+    ("\u{a0}", " "),
+    ("\u{202f}", " "),
+    ("\u{3000}", " "),
+    ("\u{ad}", ""),
+    ("\u{200b}", ""),
+    ("\u{2060}", ""),
+    ("\u{feff}", ""),
+  )
+
+  // One file has a blank line and an order that's commented out, and the other lacks a buyer.
+  file = each(
+    valid.replace("# A comment.", "\n# B | Vigo | blåkveite | H&G | 3+ kg | 1"),
+    valid.replace("Fisk & Sønn", ""),
+  )
+
+  for (at, c) in unicode.char_indices(file) {
+    // The character goes before each one in the file, and in place of each space.
+    for rest in [file[at..], if c == ' ' { file[at + 1..] } else { file[at..] }] {
+      expect keyed_trip("{file[..at]}{odd}{rest}") == keyed_trip("{file[..at]}{looks_like}{rest}")
+    }
+  }
+}
