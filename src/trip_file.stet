@@ -24,33 +24,35 @@ type Reader {
   mixes: List<Mix> = [],
 }
 
-// Leaves out what the crew can't see on a sheet: invisible characters, and how words are spaced.
-fn name_key(name: Str) -> Text {
+// Leaves out what nobody can see: invisible characters, and how words are spaced.
+fn as_seen(text: Str) -> Text {
   var visible = ""
-  for c in name.chars {
+  for c in text.chars {
     if not unicode.is_default_ignorable(c) { visible.push_char(c) }
   }
 
-  unicode.name_key(unicode.words(visible).join(" "))
+  unicode.words(visible).join(" ")
 }
+
+fn name_key(name: Str) -> Text { unicode.name_key(as_seen(name)) }
 
 fn is_same_name(first: Str, second: Str) -> Bool { name_key(first) == name_key(second) }
 
 fn read_band(text: Str) -> Band {
-  notation.read_band(text) else fail BadLine {
+  notation.read_band(as_seen(text)) else fail BadLine {
     message: "'{text}' isn't a band like 1-2.5 kg, 400-600 g or 4+ kg "
       + "(lighter limit first, in whole grams, up to 1000 kg)",
   }
 }
 
 fn read_percent(text: Str) -> Percent {
-  notation.read_percent(text) else fail BadLine {
+  notation.read_percent(as_seen(text)) else fail BadLine {
     message: "'{text}' isn't a percentage like 66.7% (0.01% to 100%, with up to two decimals)",
   }
 }
 
 fn read_priority(text: Str) -> Priority {
-  if notation.read_whole_number(text) is some(number) and number >= 1 { return number }
+  if notation.read_whole_number(as_seen(text)) is some(number) and number >= 1 { return number }
   fail BadLine { message: "'{text}' isn't a priority (a whole number, where 1 is the most urgent)" }
 }
 
@@ -178,20 +180,21 @@ fn is_line_break(c: Char) -> Bool { c is '\n'..='\r' | '\u{85}' | '\u{2028}' | '
 fn Reader.read_line(edit self, raw_line: Str) {
   spaced = raw_line.replace("\t", " ")
   line = unicode.trim(spaced)
+  seen = as_seen(line)
 
   // A comment needs its space, or the order #1042 would vanish without a word.
-  is_comment = line == "#" or line.starts_with("# ")
-  if line.is_empty() or (is_comment and not line.chars.any(c => is_line_break(c))) { return }
+  is_comment = seen == "#" or seen.starts_with("# ")
+  if seen.is_empty() or (is_comment and not line.chars.any(c => is_line_break(c))) { return }
   if line.chars.any(c => c.is_unsafe_to_print()) {
     fail BadLine { message: "the line has a control character" }
   }
 
-  if line.strip_prefix("[")?.strip_suffix("]") is some(heading) { return @read_heading(heading) }
+  if seen.strip_prefix("[")?.strip_suffix("]") is some(heading) { return @read_heading(heading) }
 
   cells = line.split('|').map(cell => unicode.trim(cell))
-  if cells.any(cell => cell.is_empty()) { fail BadLine { message: "a column is empty" } }
+  if cells.any(cell => as_seen(cell).is_empty()) { fail BadLine { message: "a column is empty" } }
   match @section {
-    :top => @read_chutes(line)
+    :top => @read_chutes(seen)
     :species => @read_species(cells)
     :orders => @read_order(cells)
     :mix => @read_catch(cells)
