@@ -3,6 +3,17 @@
 ## Open questions
 SPEC.md is a short brief. These are the choices that its owner is most likely to want changed.
 
+- **May a less urgent order shift fish from one urgent order to another?** It does today. With 3
+  chutes and priority 1 orders for 1-4 kg and 1+ kg, adding a priority 9 order for 1-1,1 kg cuts the
+  first from 60% of a 1-6 kg catch to 2%, and the second gets the rest. Putting README's aim 4 for
+  each priority before the next priority would stop that, but would leave more orders unserved.
+- **Is there a range too thin for a chute?** Not today. Different yields can leave a piece of one
+  gram, which wins a chute over 40% of the catch for a less urgent order. An order with just such a
+  piece counts as served. The alternative is a least share or width, which the owner would set.
+- **Should the sheets of a mix that's renamed or dropped be removed?** They're left alone, with no
+  warning, since the folder may hold another trip's. They still look valid, with the old orders.
+- **Is `#A-1 | ...` commented out?** No, it's a live order, so that #1042 can be a name. Likewise
+  `# 1042 | ...` is dropped with no warning. Refusing names that begin with # would end the doubt.
 - **Is a fish of exactly 2 kg in the grade 1-2 kg?** No. A band includes its lower limit and stops
   just short of its upper one, so 1-2 kg and 2-4 kg don't overlap. A buyer who reads it the other
   way still gets no fish outside the grade.
@@ -25,8 +36,8 @@ SPEC.md is a short brief. These are the choices that its owner is most likely to
    the grade on each of that chute's labels.
 3. The settings never use a chute that the grader doesn't have.
 4. No order goes missing: each has a chute, or is named along with what displaced it.
-5. Less urgent orders never cost the more urgent ones any of the expected catch, or leave more of
-   them without expected fish.
+5. Less urgent orders never cost the more urgent ones, taken together, any of the expected catch, or
+   leave more of them without expected fish.
 6. The settings, cards and labels of a mix describe the same setup.
 
 ## Other rules
@@ -39,7 +50,7 @@ SPEC.md is a short brief. These are the choices that its owner is most likely to
 - The file is read as it looks: any kind of space is a space, and invisible characters don't count.
 - Names are compared without regard to case or the spacing between words, and printed as first
   typed. No two orders or mixes may share a name, and a mix's name is one word of letters, digits,
-  hyphens and underscores.
+  hyphens and underscores. Letters that look alike but are from two alphabets count as different.
 - A species and its yield are listed above the lines that use them.
 - A comment is a line that begins with # and a space, so #1042 can be an order's name. A stray
   line break inside one, such as a lone CR, is a mistake, since it could hide an order.
@@ -48,5 +59,5 @@ SPEC.md is a short brief. These are the choices that its owner is most likely to
   helps nobody, so one may be unused while an order that needs two more is unserved.
 - Orders of one priority on a chute are filled as they're listed.
 - Expected shares are compared exactly, so two that print alike may not be a tie.
-- Saving replaces a mix's four files, but never the foreman's own file. The folder of a mix that's
-  no longer listed is left alone. If saving is cut short, sheets may be missing until the next run.
+- Saving replaces a mix's four files, but never the foreman's own file. Mixes are saved in turn. If
+  that's cut short, one may lack sheets and the later ones keep their old sheets until the next run.
