@@ -46,7 +46,7 @@ It's UTF-8 text. [examples/barents.txt](examples/barents.txt) is a longer one.
     Redfish | 0,5-2 kg | 10%
 
 A band includes its lower limit and not its upper one. For "under 1 kg", write `0-1 kg`. A decimal
-comma is as good as a point.
+comma is as good as a point. A comment is a whole line, and needs a space after its #.
 
 ## How chutes are given out
 
@@ -61,11 +61,14 @@ these aims, each of which counts before the next:
 4. Orders that share fish may pack as much of their bands as possible, again by priority.
 5. Spare chutes take ordered fish that the mix doesn't expect. Ties go to the order listed first.
 
+The aims look at a priority's orders together, so one of them can lose fish to another when that
+serves a less urgent order. The overview's Missed column shows it.
+
 An unserved order is displaced by the broader or overlapping grades that take its fish, and by the
 orders that got the last chute, which are those that would lose fish with one chute fewer.
 
-60 orders over 6 species take about 0.01 s for each mix. Overlapping orders for one species cost the
-most: 100 take about 3 s, and 200 about 45 s.
+60 orders over 6 species take under 0.1 s for each mix. Overlapping orders for one species cost the
+most: with 12 chutes, 100 take about 3 s, and 200 about 30 s. More chutes or priorities take longer.
 
 ## What's proved and what's tested
 
@@ -79,12 +82,14 @@ Proved, for the setup that the sheets are written from:
   chute's labels.
 - A chute has the label of every order that accepts all its fish, and no other. The labels go by
   priority, and then as they're listed.
-- An order is listed as unserved exactly when no chute carries its label.
+- An order is listed as unserved exactly when no chute carries its label. So an order that isn't
+  listed may still get few fish, or none of the expected catch.
 - The chutes that are named as displacing it are exactly those that take a fish which its buyer
   would accept. Each of them also takes a fish that the buyer would refuse.
 - The orders that are named as getting the last chute are exactly those that lose some weight when
   the mix is planned again with fewer chutes. Each of them has a chute, and none is named while a
   chute is unused.
+- The part of a catch line that falls in a range is worked out exactly, with no rounding.
 
 Proved, for saving a mix:
 - No sheet is written until all the mix's old sheets have been removed.
@@ -97,6 +102,7 @@ Checked on every run, which stops before it saves anything if a check fails:
 - No species is in the trip twice or is called `(any other)`, and each order's species is listed.
 - Each chute in use has a label, and no two chutes overlap.
 - Each unserved order has something that displaced it.
+- Each catch line's share divides evenly over its grams.
 
 Only tested:
 - The setup is the best by aims 1 to 4, which is compared with trying every setup on small trips.
@@ -106,6 +112,6 @@ Only tested:
 - The second plan, which finds who got the last chute, is the one for exactly one chute fewer.
 - The sheets say what the setup does, including which order is named for a displacing chute. All
   four are read back and compared with each other and with the orders, on generated trips.
-- Reading the file, the expected shares, and that the setup code changes with the setup. Two setups
-  have the same code by chance about once in 17 million.
+- Reading the file, adding up the expected shares, and that the setup code changes with the setup.
+  Two setups have the same code by chance about once in 17 million.
 - A failing disk, a crash or a second run never leaves sheets of two setups in one mix's folder.
