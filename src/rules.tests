@@ -1,12 +1,14 @@
 // Checks the rules in NOTES.md from the foreman's file to the text of the sheets, on trips with
 // real weights, any yields and awkward names. What's expected is worked out from the generated
 // values, without the program's conversion or its way of writing weights.
+import arrays
 import csv
+import random
 import ./forecast { Amount }
 import ./setup { Setup }
 import ./sheets
 import ./trip_file
-import ./weights { Percent }
+import ./weights { Percent, Range }
 
 const species_names: List<Text> = ["Cod", "Uer, \"stor\"", "Blåkveite"]
 const trim_names: List<Text> = ["H&G", "fillet"]
@@ -268,12 +270,57 @@ fn urgent_gains(setup: Setup, priority: Int) -> (Amount, Int) {
   (amount, served.size)
 }
 
-test "urgent orders do just as well as if the less urgent weren't listed" (drawn: DrawnTrip) {
+// Returns how much of the expected catch an order may pack, First and Later together.
+fn packable(setup: Setup, order: Order) -> Amount {
+  rows = rows_of(setup).filter(row => row.chute != setup.trip.chutes and row.suits(order))
+  forecast.total(rows.map(row => {
+    setup.forecast.amount(row.species, Range {
+      low: row.first,
+      end: row.last.map(last => last + 1),
+    })
+  }))
+}
+
+fn expect_urgent_unharmed(drawn: DrawnTrip) {
   orders = drawn.listed_orders()
   with_all = drawn.setup(orders)
   for priority in 1..=3 {
     urgent = orders.filter(order => order.priority <= priority)
     if urgent.is_empty() { continue }
-    expect urgent_gains(with_all, priority) == urgent_gains(drawn.setup(urgent), priority)
+    alone = drawn.setup(urgent)
+    expect urgent_gains(with_all, priority) == urgent_gains(alone, priority)
+    for order in urgent { expect packable(with_all, order) == packable(alone, order) }
   }
+}
+
+test "each urgent order does just as well as if the less urgent weren't listed" (drawn: DrawnTrip) {
+  expect_urgent_unharmed(drawn)
+}
+
+// Generated values lean toward extremes, where orders seldom compete. These are spread evenly.
+fn ordinary_trip(edit rng: random.Rng) -> DrawnTrip {
+  orders = List.filled_by(3 + rng.below(8), _ => DrawnOrder {
+    species: rng.below(2),
+    trim: rng.below(2),
+    limits: Limits { low: rng.below(12), nudge: 0, extra_width: rng.below(12) },
+    is_open: rng.below(4) == 0,
+    priority: 1 + rng.below(3),
+  })
+
+  DrawnTrip {
+    chutes: 2 + rng.below(5),
+    yields: [[6670, 10_000], [7140, 10_000]],
+    orders: [orders[0], orders[1], orders[2]],
+    more_orders: orders[3..],
+    catches: arrays.map([0, 0, 1, 1], species => DrawnCatch {
+      species,
+      limits: Limits { low: rng.below(12), nudge: 0, extra_width: 8 + rng.below(9) },
+      share: 1 + rng.below(25),
+    }),
+  }
+}
+
+test "each urgent order does just as well on trips with ordinary grades" (seed: u64) {
+  var rng = random.new(seed)
+  expect_urgent_unharmed(ordinary_trip(edit rng))
 }

@@ -1,4 +1,6 @@
 // Trips for the tests of several modules.
+import arrays
+import random
 import ./trip { Catch, Mix, Order, Trip }
 import ./trip_file
 import ./weights { Band }
@@ -60,6 +62,27 @@ pub fn SmallTrip.trip(self) -> Trip {
   })
 
   Trip { chutes: @chutes, species: ["cod", "ling"], orders, mixes: [Mix { name: "test", catches }] }
+}
+
+// Returns a small trip whose orders are mostly for the same fish, with too few chutes for them.
+pub fn crowded_trip(seed: u64) -> Trip {
+  var rng = random.new(seed)
+  orders = List.filled_by(4 + rng.below(4), _ => SmallOrder {
+    is_ling: rng.below(5) == 0,
+    is_trimmed: rng.below(2) == 0,
+    low: rng.below(5),
+    width: if rng.below(4) == 0 { none } else { 1 + rng.below(4) },
+    priority: 1 + rng.below(3),
+  })
+
+  catches = arrays.map([false, false, true], is_ling => SmallCatch {
+    is_ling,
+    low: rng.below(5),
+    width: 3 + rng.below(2),
+    tens: 1 + rng.below(3),
+  })
+
+  SmallTrip { chutes: 2 + rng.below(3), orders, catches }.trip()
 }
 
 // Whether the buyer would accept this whole fish, worked out without the program's conversion.

@@ -1,5 +1,5 @@
 import ./notation
-import ./samples { SmallTrip, accepts, heaviest_edge, trip_with }
+import ./samples { SmallTrip, accepts, crowded_trip, heaviest_edge, trip_with }
 import ./trip_file
 
 fn chosen(chutes: Int, orders: [Str]) -> Text {
@@ -64,7 +64,7 @@ fn ModelChute.fish(self, mix: Mix) -> Int {
 }
 
 fn model_score(trip: Trip, chutes: [ModelChute]) -> List<Int> {
-  var main = List<Int>(), shared = List<Int>()
+  var aims = List<Int>()
   mix = trip.mixes[0]
   for priority in 1..=3 {
     orders = trip.orders.filter(order => order.priority == priority)
@@ -72,14 +72,17 @@ fn model_score(trip: Trip, chutes: [ModelChute]) -> List<Int> {
       chute => orders.any(order => chute.suits(order))
         and not trip.orders.any(order => order.priority < priority and chute.suits(order))
     )
-    main.push(first_call.sum(chute => chute.fish(mix)))
-    main.push(
+    aims.push(first_call.sum(chute => chute.fish(mix)))
+    aims.push(
       orders.count(order => chutes.any(chute => chute.suits(order) and chute.fish(mix) > 0))
     )
-    shared.push(chutes.sum(chute => chute.fish(mix) * orders.count(order => chute.suits(order))))
+    packable =
+      orders.map(order => chutes.filter(chute => chute.suits(order)).sum(chute => chute.fish(mix)))
+    aims.push(packable.sum())
+    aims.extend(packable)
   }
 
-  main + shared
+  aims
 }
 
 fn model_best(trip: Trip, taken: [ModelChute], candidates: [ModelChute]) -> List<Int> {
@@ -94,9 +97,7 @@ fn model_best(trip: Trip, taken: [ModelChute], candidates: [ModelChute]) -> List
   best
 }
 
-test "no setup at all does better" (small: SmallTrip) {
-  set_time_limit(120s)
-  trip = small.trip()
+fn expect_no_better_setup(trip: Trip) {
   var candidates = List<ModelChute>()
   for species in trip.species {
     for first in 0..=heaviest_edge {
@@ -114,6 +115,16 @@ test "no setup at all does better" (small: SmallTrip) {
   })
 
   expect model_score(trip, found) == model_best(trip, [], candidates)
+}
+
+test "no setup at all does better" (small: SmallTrip) {
+  set_time_limit(120s)
+  expect_no_better_setup(small.trip())
+}
+
+test "no setup at all does better when orders crowd each other" (seed: u64) {
+  set_time_limit(120s)
+  expect_no_better_setup(crowded_trip(seed))
 }
 
 test "a spare chute isn't used for a cut that helps nobody" {
