@@ -3,10 +3,6 @@
 ## Open questions
 SPEC.md is a short brief. These are the choices that its owner is most likely to want changed.
 
-- **May a less urgent order shift fish from one urgent order to another?** It does today. With 3
-  chutes and priority 1 orders for 1-4 kg and 1+ kg, adding a priority 9 order for 1-1,1 kg cuts the
-  first from 60% of a 1-6 kg catch to 2%, and the second gets the rest. Putting README's aim 4 for
-  each priority before the next priority would stop that, but would leave more orders unserved.
 - **Is there a range too thin for a chute?** Not today. Different yields can leave a piece of one
   gram, which wins a chute over 40% of the catch for a less urgent order. An order with just such a
   piece counts as served. The alternative is a least share or width, which the owner would set.
@@ -36,8 +32,8 @@ SPEC.md is a short brief. These are the choices that its owner is most likely to
    the grade on each of that chute's labels.
 3. The settings never use a chute that the grader doesn't have.
 4. No order goes missing: each has a chute, or is named along with what displaced it.
-5. Less urgent orders never cost the more urgent ones, taken together, any of the expected catch, or
-   leave more of them without expected fish.
+5. Listing less urgent orders never changes how much of the expected catch a more urgent order may
+   pack, First and Later together.
 6. The settings, cards and labels of a mix describe the same setup.
 
 ## Other rules

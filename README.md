@@ -53,16 +53,16 @@ comma is as good as a point. A comment is a whole line, and needs a space after 
 Each band is converted to whole weights, and the overlaps are cut into pieces. With enough chutes,
 each piece that's ordered gets its own. Otherwise neighboring pieces are merged under a grade that
 contains them both, or are sent to the leftovers. Of all the possible setups, the program picks by
-these aims, each of which counts before the next:
+settling each priority in full before it looks at the next. Each aim counts before the one below it:
 
-1. Priority 1 gets as much of the expected catch as it can.
-2. As many priority 1 orders as possible get some of the expected catch.
-3. The same two for priority 2, with the catch that's left, and so on down.
-4. Orders that share fish may pack as much of their bands as possible, again by priority.
-5. Spare chutes take ordered fish that the mix doesn't expect. Ties go to the order listed first.
+1. The priority has first call on as much of the expected catch as it can.
+2. As many of its orders as possible get some of the expected catch.
+3. Its orders may pack as much as possible: First plus Later, added up over them.
+4. Its order listed first may pack as much as possible, then the one listed second, and so on.
 
-The aims look at a priority's orders together, so one of them can lose fish to another when that
-serves a less urgent order. The overview's Missed column shows it.
+After the last priority, spare chutes take ordered fish that the mix doesn't expect, and remaining
+ties go to the more urgent order, and then to the one listed first. So a less urgent order never
+changes how much an urgent one may pack, but can lose its chute to a cut that urgent orders share.
 
 An unserved order is displaced by the broader or overlapping grades that take its fish, and by the
 orders that got the last chute, which are those that would lose fish with one chute fewer.
@@ -106,9 +106,8 @@ Checked on every run, which stops before it saves anything if a check fails:
 
 Only tested:
 - The setup is the best by aims 1 to 4, which is compared with trying every setup on small trips.
-  Aim 5, and that ordered fish get chutes when there are enough, have tests of their own.
-- The more urgent orders, taken together, get as much of the catch as if the rest weren't listed,
-  and as many of them get some.
+  Spare chutes, and that ordered fish get chutes when there are enough, have tests of their own.
+- Each order may pack just as much of the expected catch as if the less urgent weren't listed.
 - The second plan, which finds who got the last chute, is the one for exactly one chute fewer.
 - The sheets say what the setup does, including which order is named for a displacing chute. All
   four are read back and compared with each other and with the orders, on generated trips.

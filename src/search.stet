@@ -3,6 +3,7 @@
 // Each species is cut into pieces at the edges of its orders' ranges. A chute takes one piece, or a
 // run of pieces that some order's grade contains. The search walks through the pieces and keeps the
 // best draft for each state that could matter later, so its answer is the best there is.
+import big { Integer }
 import ./forecast { Amount, Forecast }
 import ./trip { Mix, Priority, Trip }
 import ./weights { Range }
@@ -14,18 +15,29 @@ pub data Span { species: Text, range: Range }
 type Run { span: Span, orders: List<Size>, amount: Amount, pieces: Int }
 
 // An order's rank is its place by priority, and then by its line in the file. Its level is its
-// priority's place among the priorities in use.
-type Ranking { level_of: List<Size>, levels: Size }
+// priority's place among the priorities in use. `digit_bits` is the width of a digit of `by_order`.
+type Ranking { level_of: List<Size>, levels: Size, digit_bits: Size }
 
-// The catch on which a level has first call, and how many of its orders get some catch.
-type Supply { first_call: Amount, served: Int }
+// What a level gets, by the aims in README.md. Each field counts before the next.
+type Supply {
+  first_call: Amount,
+  // How many of its orders get some catch.
+  served: Int,
+  // The catch that its orders may pack, added up over them.
+  packable: Amount,
+  // The catch that each may pack, as the digits of one number, with the first order's highest. A
+  // digit can hold the whole catch, so this compares as a list would, and is much faster to copy.
+  by_order: Integer,
+}
+
+// What a chute adds to a level's supply. `fed` has the ranks of the orders that it gives some
+// catch.
+type Gain { first_call: Amount, fed: List<Size>, packable: Amount, by_order: Integer }
 
 // What some chutes are worth. Scores are compared entry by entry, and the first difference decides.
 type Score {
-  // For each level.
-  supplies: List<Supply>,
-  // For each level, the catch that its orders may pack, added up over those orders.
-  packable: List<Amount>,
+  // For each level. All of one level comes before the next, which therefore can't change it.
+  supplies: List<Frozen<Supply>>,
   // For each order, the pieces that it may pack, which puts spare chutes to use and settles ties.
   pieces: List<Int>,
 }
@@ -44,64 +56,89 @@ spec fn fit_in(drafts: Drafts, chutes: Int) -> Bool {
   }
 }
 
-fn Ranking.new(priorities: [Priority]) -> Ranking {
+fn Ranking.new(priorities: [Priority], whole_catch: Amount) -> Ranking {
   var distinct = copy priorities
   distinct.dedup()
   level_of: List<Size> =
     priorities.map(priority => distinct.partition_point(other => other < priority))
-  Ranking { level_of, levels: distinct.size }
+  Ranking { level_of, levels: distinct.size, digit_bits: whole_catch.magnitude.bit_length() }
 }
 
 fn Ranking.empty_score(self) -> Score {
+  zero = forecast.nothing()
+  supply = Supply { first_call: zero, served: 0, packable: zero, by_order: zero }
   Score {
-    supplies: List.filled(@levels, Supply { first_call: forecast.nothing(), served: 0 }),
-    packable: List.filled(@levels, forecast.nothing()),
+    supplies: List.filled(@levels, Frozen.of(supply)),
     pieces: List.filled(@level_of.size, 0),
   }
 }
 
-// Returns the score's supplies once this run has a chute too.
-fn Ranking.supplies_with(self, score: Score, run: Run, already_served: [Size]) -> List<Supply> {
-  var supplies = score.supplies
-  if run.amount.is_zero() { return supplies }
-  edit most_urgent = supplies[@level_of[run.orders[0]]]
-  most_urgent.first_call = most_urgent.first_call.add(run.amount)
+// Returns what a chute for this run adds to each level.
+fn Ranking.gains(self, run: Run) -> List<Gain> {
+  zero = forecast.nothing()
+  var gains =
+    List.filled(@levels, Gain { first_call: zero, fed: [], packable: zero, by_order: zero })
+  if run.amount.is_zero() { return gains }
+  gains[@level_of[run.orders[0]]].first_call = run.amount
   for rank in run.orders {
-    if not already_served.has(rank) { supplies[@level_of[rank]].served += 1 }
+    level = @level_of[rank]
+    last_rank = @level_of.partition_point(other => other <= level) - 1
+    edit gain = gains[level]
+    gain.fed.push(rank)
+    gain.packable = gain.packable.add(run.amount)
+    gain.by_order = gain.by_order.add(run.amount.shl(@digit_bits * (last_rank - rank)))
   }
 
-  supplies
+  gains
 }
 
-// Returns the whole score once this run has a chute too, given its new supplies.
-fn Ranking.score_with(self, score: Score, run: Run, take supplies: List<Supply>) -> Score {
-  var packable = score.packable, pieces = score.pieces
+// Drafts share the supplies that a chute doesn't change.
+fn with_gain(supply: Frozen<Supply>, gain: Gain, already_served: [Size]) -> Frozen<Supply> {
+  if gain.fed.is_empty() { return supply }
+  Frozen.of(Supply {
+    first_call: supply.first_call.add(gain.first_call),
+    served: supply.served + gain.fed.count(rank => not already_served.has(rank)),
+    packable: supply.packable.add(gain.packable),
+    by_order: supply.by_order.add(gain.by_order),
+  })
+}
+
+// Returns a number that's positive if this supply is the better one, and negative if the rival is.
+fn Supply.compare(self, rival: Supply) -> Int {
+  if @first_call != rival.first_call { return @first_call.compare(rival.first_call) }
+  if @served != rival.served { return @served - rival.served }
+  if @packable != rival.packable { return @packable.compare(rival.packable) }
+  if @by_order != rival.by_order { return @by_order.compare(rival.by_order) }
+  0
+}
+
+// Returns the score once this run has a chute too.
+fn Score.adding(self, run: Run, gains: [Gain], already_served: [Size]) -> Score {
+  supplies =
+    List.filled_by(gains.size, level => with_gain(@supplies[level], gains[level], already_served))
+  var pieces = @pieces
   for rank in run.orders { pieces[rank] += run.pieces }
-  for ranks in run.orders.chunks_by(rank => @level_of[rank]) {
-    edit amount = packable[@level_of[ranks[0]]]
-    amount = amount.add(run.amount.mul_int(ranks.size))
-  }
-
-  Score { supplies, packable, pieces }
+  Score { supplies, pieces }
 }
 
-fn is_better_supplied(supplies: [Supply], rivals: [Supply]) -> Bool {
-  for level, supply in supplies {
-    rival = rivals[level]
-    if supply.first_call != rival.first_call {
-      return supply.first_call.compare(rival.first_call) > 0
-    }
-
-    if supply.served != rival.served { return supply.served > rival.served }
+// Whether the rival is better supplied, even with these gains. Most drafts lose early, so this
+// works out no more than it needs.
+fn Score.falls_short(self, rival: Score, gains: [Gain], already_served: [Size]) -> Bool {
+  for level, gain in gains {
+    supply = @supplies[level]
+    rival_supply = rival.supplies[level].value
+    if supply.first_call.add(gain.first_call).compare(rival_supply.first_call) < 0 { return true }
+    lead = with_gain(supply, gain, already_served).value.compare(rival_supply)
+    if lead != 0 { return lead < 0 }
   }
 
   false
 }
 
 fn Score.beats(self, rival: Score) -> Bool {
-  if @supplies != rival.supplies { return is_better_supplied(@supplies, rival.supplies) }
-  for level, amount in @packable {
-    if amount != rival.packable[level] { return amount.compare(rival.packable[level]) > 0 }
+  for level, supply in @supplies {
+    lead = supply.value.compare(rival.supplies[level].value)
+    if lead != 0 { return lead > 0 }
   }
 
   @pieces > rival.pieces
@@ -173,18 +210,17 @@ fn give_chute(
 
   // An order that was served earlier and goes on past the run contains the run too.
   continuing = run.orders.filter(rank => next_orders.has(rank))
+  gains = ranking.gains(run)
   for state, draft in drafts {
     if state.chutes_used == chutes { continue }
     served = continuing.filter(rank => not run.amount.is_zero() or state.served.has(rank))
     next = State { chutes_used: state.chutes_used + 1, served }
 
-    // Most drafts lose on their supplies, so the rest of the score isn't worked out for them.
-    supplies = ranking.supplies_with(draft.score, run, state.served)
-    if into.get(next) is some(rival) and is_better_supplied(rival.score.supplies, supplies) {
+    if into.get(next) is some(rival) and draft.score.falls_short(rival.score, gains, state.served) {
       continue
     }
 
-    score = ranking.score_with(draft.score, run, supplies)
+    score = draft.score.adding(run, gains, state.served)
     if is_better(score, next, into) {
       into[next] = Draft { spans: draft.spans + [run.span], score }
     }
@@ -198,9 +234,10 @@ pub fn best_spans(trip: Trip, mix: Mix, chutes: Int) -> List<Span> {
   claim result.size <= chutes
 
   ranked = trip.ranked_orders()
-  ranking = Ranking(ranked.map(order => order.priority))
   wanted = ranked.map(order => Span { species: order.species, range: order.whole_range() })
   pieces = cut_into_pieces(trip.species, wanted, Forecast(mix))
+  ranking =
+    Ranking(ranked.map(order => order.priority), forecast.total(pieces.map(piece => piece.amount)))
 
   // The drafts at an index have decided all the pieces before it.
   var decided = List.filled(pieces.size + 1, Drafts())

@@ -20,6 +20,8 @@ expect_text() {
 
 example=$(dirname "$0")/../examples/barents.txt
 expect_exit 0 "$PROGRAM" "$example"
+expect_text out 'MIX winter, setup 4C02C2'
+expect_text out 'MIX summer, setup F6B68B'
 expect_text out 'Cod          1500 to 3748 g      1  33.7%  A-102'
 expect_text out 'Displaced by C-302 (priority 3), which got the last free chute.'
 
