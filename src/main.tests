@@ -261,6 +261,33 @@ test "a mistake in the file exits with 1, and a missing file with 2" with scenar
   })
 }
 
+const summer_trip = """
+  chutes 3
+  [species]
+  Cod | H&G | 66,7%
+  Haddock | H&G | 70%
+  [orders]
+  A-1 | Aveiro | Cod | H&G | 1-4 kg | 1
+  # B-2 | Humber | Cod | H&G | 4+ kg | 1
+  H-3 | Baltic | Haddock | H&G | 1+ kg | 2
+  [mix summer]
+  Cod | 1-8 kg | 60%
+  Haddock | 1-3 kg | 40%
+  """
+
+test "an order or a species that's struck out with no space is a mistake" with scenarios {
+  (good, bad, line) = each(("# B-2", "#B-2", 7), ("[orders]", "#Redfish\n[orders]", 5))
+  with_tool(() => {
+    write_file("trip", summer_trip.replace(good, bad))
+    expect run_command("trip -o out") == CommandResult {
+      exit_code: 1,
+      stderr: "chutes: trip:{line}: a comment needs a space after its #\n",
+    }
+
+    expect read_file("out/summer/labels.txt") is none
+  })
+}
+
 test "a species listed as (any other) is refused, since its fish would get two chutes"
     with scenarios {
   with_tool(() => {
