@@ -178,6 +178,12 @@ fn Reader.read_heading(edit self, heading: Str) {
 fn is_line_break(c: Char) -> Bool { c is '\n'..='\r' | '\u{85}' | '\u{2028}' | '\u{2029}' }
 
 fn Reader.read_line(edit self, raw_line: Str) {
+  // A line that begins with # adds nothing, and only a comment passes without a word.
+  claim if as_seen(raw_line).starts_with("#") { identical(self, old self) }
+  claim if as_seen(raw_line).starts_with("#") and succeeds {
+    as_seen(raw_line) == "#" or as_seen(raw_line).starts_with("# ")
+  }
+
   spaced = raw_line.replace("\t", " ")
   line = unicode.trim(spaced)
   seen = as_seen(line)

@@ -158,3 +158,30 @@ test "files that look the same are read the same, wherever an odd character is" 
     }
   }
 }
+
+test "a line that begins with # is a comment or a mistake, wherever it is and whatever follows" {
+  lead = each("", " \t", "\u{a0}", "\u{feff}", "\u{200b} ")
+  (gap, is_comment) = each((" ", true), ("\u{ad}\t", true), ("", false), ("\u{200b}", false))
+  rest = each(
+    "chutes 5",
+    "[species]",
+    "ling",
+    "ling | H&G | 70%",
+    "B | Vigo | blåkveite | H&G | 3+ kg | 1",
+    "tusk | 1-2 kg | 10%",
+    "# ling",
+    "| |",
+    "ling\u{1b}",
+  )
+
+  lines = valid.lines()
+  for at in 0..=lines.size {
+    line = "{lead}#{gap}{rest}"
+    text = (lines[..at] + [line[..]] + lines[at..]).join("\n")
+    if is_comment {
+      expect read(text) == read(valid)
+    } else {
+      expect mistake_in(text) == "{at + 1}: a comment needs a space after its #"
+    }
+  }
+}
