@@ -8,8 +8,6 @@ SPEC.md is a short brief. These are the choices that its owner is most likely to
   piece counts as served. The alternative is a least share or width, which the owner would set.
 - **Should the sheets of a mix that's renamed or dropped be removed?** They're left alone, with no
   warning, since the folder may hold another trip's. They still look valid, with the old orders.
-- **Is `#A-1 | ...` commented out?** No, it's a live order, so that #1042 can be a name. Likewise
-  `# 1042 | ...` is dropped with no warning. Refusing names that begin with # would end the doubt.
 - **Is a fish of exactly 2 kg in the grade 1-2 kg?** No. A band includes its lower limit and stops
   just short of its upper one, so 1-2 kg and 2-4 kg don't overlap. A buyer who reads it the other
   way still gets no fish outside the grade.
@@ -35,6 +33,7 @@ SPEC.md is a short brief. These are the choices that its owner is most likely to
 5. Listing less urgent orders never changes how much of the expected catch a more urgent order may
    pack, First and Later together.
 6. The settings, cards and labels of a mix describe the same setup.
+7. No line that begins with # ever adds anything to the trip.
 
 ## Other rules
 - A yield is the weight of the piece that's graded, as a share of the whole fish. For fillets that
@@ -48,8 +47,7 @@ SPEC.md is a short brief. These are the choices that its owner is most likely to
   typed. No two orders or mixes may share a name, and a mix's name is one word of letters, digits,
   hyphens and underscores. Letters that look alike but are from two alphabets count as different.
 - A species and its yield are listed above the lines that use them.
-- A comment is a line that begins with # and a space, so #1042 can be an order's name. A stray
-  line break inside one, such as a lone CR, is a mistake, since it could hide an order.
+- A stray line break inside a comment, such as a lone CR, is a mistake, since it could hide an order.
 - Only the first mistake in a file is reported, and nothing is saved.
 - Chutes are numbered by species, as listed, and then by weight. No chute is used for a cut that
   helps nobody, so one may be unused while an order that needs two more is unserved.

@@ -46,7 +46,11 @@ It's UTF-8 text. [examples/barents.txt](examples/barents.txt) is a longer one.
     Redfish | 0,5-2 kg | 10%
 
 A band includes its lower limit and not its upper one. For "under 1 kg", write `0-1 kg`. A decimal
-comma is as good as a point. A comment is a whole line, and needs a space after its #.
+comma is as good as a point.
+
+A comment is a whole line: # alone, or # and a space before its text. Any other line that begins
+with # is a mistake, so no order's or species' name can begin with one. A # later in a line is
+ordinary text.
 
 ## How chutes are given out
 
@@ -91,11 +95,15 @@ Proved, for the setup that the sheets are written from:
   chute is unused.
 - The part of a catch line that falls in a range is worked out exactly, with no rounding.
 
+Proved, for reading a line of the file:
+- A line that begins with # adds nothing to the trip, and is refused unless it's a comment. Leaving
+  out the spaces and invisible characters to see how it begins is only tested.
+
 Proved, for saving a mix:
 - No sheet is written until all the mix's old sheets have been removed.
 - No sheet is removed or written until it has been found not to be the foreman's own file.
 
-The proofs start from the trip as it was read, and end before the setup is put into words. They hold
+The setup's proofs start from the trip as it was read, and end before it's put into words. They hold
 for whichever ranges the search picks, and don't say that it picks well, or that a run finishes.
 
 Checked on every run, which stops before it saves anything if a check fails:
@@ -111,6 +119,6 @@ Only tested:
 - The second plan, which finds who got the last chute, is the one for exactly one chute fewer.
 - The sheets say what the setup does, including which order is named for a displacing chute. All
   four are read back and compared with each other and with the orders, on generated trips.
-- Reading the file, adding up the expected shares, and that the setup code changes with the setup.
-  Two setups have the same code by chance about once in 17 million.
+- The rest of reading the file, adding up the expected shares, and that the setup code changes with
+  the setup. Two setups have the same code by chance about once in 17 million.
 - A failing disk, a crash or a second run never leaves sheets of two setups in one mix's folder.

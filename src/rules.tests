@@ -59,7 +59,7 @@ fn DrawnTrip.listed_orders(self) -> List<Order> {
   var orders = List<Order>()
   for index, order in (copy @orders[..]) + @more_orders {
     orders.push(Order {
-      name: "#{index}",
+      name: "A#{index}",
       buyer: "Fisk & Sønn {index}",
       species: species_names[order.species],
       trim: trim_names[order.trim],

@@ -177,6 +177,8 @@ fn Reader.read_heading(edit self, heading: Str) {
 // An editor may start a new line at any of these, so an order after one doesn't look commented out.
 fn is_line_break(c: Char) -> Bool { c is '\n'..='\r' | '\u{85}' | '\u{2028}' | '\u{2029}' }
 
+fn control_character() -> BadLine { BadLine { message: "the line has a control character" } }
+
 fn Reader.read_line(edit self, raw_line: Str) {
   // A line that begins with # adds nothing, and only a comment passes without a word.
   claim if as_seen(raw_line).starts_with("#") { identical(self, old self) }
@@ -186,14 +188,19 @@ fn Reader.read_line(edit self, raw_line: Str) {
 
   spaced = raw_line.replace("\t", " ")
   line = unicode.trim(spaced)
-  seen = as_seen(line)
+  seen = as_seen(raw_line)
+  if seen.is_empty() { return }
+  if seen.starts_with("#") {
+    // Without the space, it could be a struck-out order or one that's named #1042.
+    if seen != "#" and not seen.starts_with("# ") {
+      fail BadLine { message: "a comment needs a space after its #" }
+    }
 
-  // A comment needs its space, or the order #1042 would vanish without a word.
-  is_comment = seen == "#" or seen.starts_with("# ")
-  if seen.is_empty() or (is_comment and not line.chars.any(c => is_line_break(c))) { return }
-  if line.chars.any(c => c.is_unsafe_to_print()) {
-    fail BadLine { message: "the line has a control character" }
+    if line.chars.any(c => is_line_break(c)) { fail control_character() }
+    return
   }
+
+  if line.chars.any(c => c.is_unsafe_to_print()) { fail control_character() }
 
   if seen.strip_prefix("[")?.strip_suffix("]") is some(heading) { return @read_heading(heading) }
 

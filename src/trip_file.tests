@@ -4,7 +4,7 @@ const valid = """
   Blåkveite | H&G | 80%
   tusk
   [orders]
-  #1042 | Fisk & Sønn | BLÅKVEITE | h&g | 1-2,5 kg | 2
+  A#1042 | Fisk & Sønn | BLÅKVEITE | h&g | 1-2,5 kg | 2
   # A comment.
   [mix vår]
   blåkveite | 1-4 kg | 60%
@@ -18,7 +18,7 @@ fn mistake_in(text: Str) -> Text {
 
 test "a file is read, with each name spelled as it was first listed" {
   order = Order {
-    name: "#1042",
+    name: "A#1042",
     buyer: "Fisk & Sønn",
     species: "Blåkveite",
     trim: "H&G",
@@ -66,8 +66,8 @@ test "a mistake is reported with its line" {
     ("1-2,5 kg", "3-2 kg", "6: '3-2 kg' isn't a band"),
     ("kg | 2", "kg | 0", "6: '0' isn't a priority"),
     ("kg | 2", "kg", "6: expected order | buyer"),
-    ("# A comment.", "#1042 | B | tusk | H&G | 1-2 kg | 1", "7: there's already an order #1042"),
-    ("#1042", "A 1 | B | blåkveite | H&G | 1-2 kg | 1\na  1", "7: there's already an order a  1"),
+    ("# A comment.", "A#1042 | B | tusk | H&G | 1-2 kg | 1", "7: there's already an order A#1042"),
+    ("A#1042", "A 1 | B | blåkveite | H&G | 1-2 kg | 1\na  1", "7: there's already an order a  1"),
     ("vår", "../up", "8: a mix's name can only have"),
     ("1-4 kg", "4+ kg", "9: a catch needs an upper weight"),
     (" | 60%", "", "9: expected species | whole weights"),
@@ -75,10 +75,16 @@ test "a mistake is reported with its line" {
     ("60%", "60%\n[mix VÅR]", "10: there's already a mix VÅR"),
     ("60%", "60%\n[mix høst]", "0: the file lacks a catch under [mix høst]"),
     ("chutes 4", "", "0: the file lacks the number of chutes"),
-    ("#1042", "# 1042", "0: the file lacks an order"),
+    ("A#1042", "# 1042", "0: the file lacks an order"),
     ("[mix vår]\n", "# ", "0: the file lacks an expected catch"),
   )
   expect mistake_in(valid.replace(good, bad)).first_bytes(expected.size) == expected
+}
+
+test "a # alone is a comment, and one later in a line is ordinary text" {
+  expect read(valid.replace("# A comment.", "#")) == read(valid)
+  trip = read(valid.replace("Fisk & Sønn", "#1 # Fisk").replace("tusk", "tusk #2"))
+  expect (trip.orders[0].buyer, trip.species[1]) == ("#1 # Fisk", "tusk #2")
 }
 
 test "a stray line break doesn't hide an order in a comment" {
