@@ -330,6 +330,42 @@ test "each mix gets a folder with its own sheets" with scenarios {
   })
 }
 
+test "a dropped mix's sheets are warned about, and left as they are" with scenarios {
+  old_labels = "Humber\nOrder B-2\nCod, H&G\nGrade 4+ kg\nChute 2, setup 979B7F\n"
+  expected = """
+    MIX summer, setup A41363
+
+    GRADER SETTINGS
+    Species      Whole weight    Chute  Catch  Packed for
+    Cod          0 to 1499 g         3   4.3%  (leftovers)
+    Cod          1500 to 5997 g      1  38.6%  A-1
+    Cod          5998 g and up       3  17.2%  (leftovers)
+    Haddock      0 to 1428 g         3   8.6%  (leftovers)
+    Haddock      1429 g and up       2  31.4%  H-3
+    (any other)  0 g and up          3     0%  (leftovers)
+
+    ORDERS
+    Order  Priority  Product            Whole weight    Chutes  First  Later  Missed
+    A-1           1  Cod H&G 1-4 kg     1500 to 5997 g  1       38.6%     0%      0%
+    H-3           2  Haddock H&G 1+ kg  1429 g and up   2       31.4%     0%      0%
+    Shares are of the expected catch. First: the order has first call on these fish. Later: it gets
+    them once the orders ahead of it on the chute are filled. Missed: in its band, but sent elsewhere.
+
+    Every order has a chute.
+
+    """
+  with_tool(() => {
+    write_file("trip", summer_trip)
+    write_file("sheets/winter/labels.txt", old_labels)
+    expect run_command("trip --out sheets") == CommandResult {
+      stdout: expected,
+      stderr: "chutes: sheets/winter has sheets that this run didn't write\n",
+    }
+
+    expect read_file("sheets/winter/labels.txt") == old_labels
+  })
+}
+
 test "the foreman's file is never replaced, and a failed save exits with 3" with scenarios {
   with_tool(() => {
     expect run_command("trip -o out").exit_code == 0
