@@ -366,6 +366,53 @@ test "a dropped mix's sheets are warned about, and left as they are" with scenar
   })
 }
 
+fn old_sheets_in(folder: Str) -> Text { "chutes: {folder} has sheets that this run didn't write\n" }
+
+// In order of their names.
+const folder_names: List<Text> = ["Winter", "høst", "winter", "winter-2"]
+const file_names: List<Text> = sheet_names + ["notes.txt", "labels.txt.bak", "old/labels.txt"]
+
+type FolderIndex = Int where 0 <= it <= 3
+type FileIndex = Int where 0 <= it <= 6
+type Step = save(first: FolderIndex, second: FolderIndex) | leave_file(FolderIndex, FileIndex)
+type Steps = List<Step> where it.size <= 6
+
+fn contents_of(folder: Str) -> List<Text?> {
+  file_names.map(file => read_file("out/{folder}/{file}"))
+}
+
+fn expect_save_to_warn(mixes: [Text]) {
+  others = folder_names.filter(name => not mixes.has(name))
+  before = others.map(name => contents_of(name))
+  stale = others.filter(name => sheet_names.any(file => read_file("out/{name}/{file}") is not none))
+  catches = mixes.map(name => "[mix {name}]\nCod | 1-6 kg | 80%\n").join("")
+  write_file("trip", short_trip.cut_text("[mix").0 + catches)
+  expect run_command("trip -o out") == CommandResult {
+    stdout: run_command("trip").stdout,
+    stderr: stale.map(name => old_sheets_in("out/{name}")).join(""),
+  }
+
+  expect others.map(name => contents_of(name)) == before
+}
+
+test "after any saves, each sheet is this run's or is warned about and unchanged" (steps: Steps)
+    with scenarios {
+  with_tool(() => {
+    write_file("out/labels.txt", "This isn't in a mix's folder.")
+    for step in steps + [:save(1, 1)] {
+      match step {
+        :leave_file(folder, file) =>
+          write_file("out/{folder_names[folder]}/{file_names[file]}", "x")
+        :save(first, second) => {
+          var mixes: List<Text> = [folder_names[first], folder_names[second]]
+          mixes.dedup_by(name => name.lower_ascii())
+          expect_save_to_warn(mixes)
+        }
+      }
+    }
+  })
+}
+
 test "the foreman's file is never replaced, and a failed save exits with 3" with scenarios {
   with_tool(() => {
     expect run_command("trip -o out").exit_code == 0
