@@ -6,8 +6,6 @@ SPEC.md is a short brief. These are the choices that its owner is most likely to
 - **Is there a range too thin for a chute?** Not today. Different yields can leave a piece of one
   gram, which wins a chute over 40% of the catch for a less urgent order. An order with just such a
   piece counts as served. The alternative is a least share or width, which the owner would set.
-- **Should the sheets of a mix that's renamed or dropped be removed?** They're left alone, with no
-  warning, since the folder may hold another trip's. They still look valid, with the old orders.
 - **Is a fish of exactly 2 kg in the grade 1-2 kg?** No. A band includes its lower limit and stops
   just short of its upper one, so 1-2 kg and 2-4 kg don't overlap. A buyer who reads it the other
   way still gets no fish outside the grade.
@@ -34,6 +32,7 @@ SPEC.md is a short brief. These are the choices that its owner is most likely to
    pack, First and Later together.
 6. The settings, cards and labels of a mix describe the same setup.
 7. No line that begins with # ever adds anything to the trip.
+8. Sheets that the foreman is warned about are never changed or removed.
 
 ## Other rules
 - A yield is the weight of the piece that's graded, as a share of the whole fish. For fillets that
@@ -55,3 +54,7 @@ SPEC.md is a short brief. These are the choices that its owner is most likely to
 - Expected shares are compared exactly, so two that print alike may not be a tie.
 - Saving replaces a mix's four files, but never the foreman's own file. Mixes are saved in turn. If
   that's cut short, one may lack sheets and the later ones keep their old sheets until the next run.
+- The look for old sheets follows no link, since a link isn't a folder or a file. A folder counts as
+  written if a mix was saved to it by any name, as through a link or on a disk that ignores case.
+- A folder inside the output folder that can't be looked into gets a warning that says so, and the
+  others are still looked at. Warnings are printed after the overview.

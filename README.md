@@ -18,8 +18,15 @@ card for each chute and the carton labels, and says which orders got no chute an
 Every card, label and setting has a setup code, such as 4C02C2. If two codes differ, the sheets
 don't belong together.
 
-It exits with 0 even if orders are unserved, with 1 for a mistake in the file, with 2 for a wrong
-option or a file that can't be read, and with 3 if the sheets couldn't be saved.
+The sheets of a mix that's been renamed or dropped are left untouched. After a save, each other
+folder directly inside the output folder that holds any of the four gets a line on standard error:
+
+    chutes: sheets/winter has sheets that this run didn't write
+
+If the output folder can't be looked through, the warning says that instead.
+
+It exits with 0 even with warnings or unserved orders, with 1 for a mistake in the file, with 2 for
+a wrong option or a file that can't be read, and with 3 if the sheets couldn't be saved.
 
 ## The foreman's file
 
@@ -99,7 +106,9 @@ Proved, for reading a line of the file:
 - A line that begins with # adds nothing to the trip, and is refused unless it's a comment. Leaving
   out the spaces and invisible characters to see how it begins is only tested.
 
-Proved, for saving a mix:
+Proved, for saving:
+- Files are only removed or written by their sheet's name, in the folder of one of this run's mixes.
+  Looking for old sheets only reads.
 - No sheet is written until all the mix's old sheets have been removed.
 - No sheet is removed or written until it has been found not to be the foreman's own file.
 
@@ -122,3 +131,4 @@ Only tested:
 - The rest of reading the file, adding up the expected shares, and that the setup code changes with
   the setup. Two setups have the same code by chance about once in 17 million.
 - A failing disk, a crash or a second run never leaves sheets of two setups in one mix's folder.
+- Just the right folders are warned about, so none whose sheets this run changed.

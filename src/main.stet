@@ -33,8 +33,9 @@ fn read_trip(file: cli.File) -> Trip {
   }
 }
 
-fn save(out: cli.File, setups: [Setup], source: cli.File) {
-  folder.save(out.path(), setups, source.path()) catch e {
+// Returns the warnings to print.
+fn save(out: cli.File, setups: [Setup], source: cli.File) -> List<Text> {
+  warnings = folder.save(out.path(), setups, source.path()) catch e {
     reason = match e {
       folder.WouldReplaceSource(_) => "one would replace {source.text()}"
       io.Error(cause) => "{cause}"
@@ -42,13 +43,22 @@ fn save(out: cli.File, setups: [Setup], source: cli.File) {
 
     fail Failure { exit_code: cannot_save, message: "the sheets weren't all saved: {reason}" }
   }
+
+  warnings.map(warning => match warning {
+    :old_sheets(name) =>
+      "{out.text().trim_suffix("/")}/{name} has sheets that this run didn't write"
+    :not_looked_through(cause) => "couldn't look through {out.text()} for old sheets: {cause}"
+  })
 }
 
 fn run(options: Options) {
   trip = read_trip(options.file)
   setups = trip.mixes.map(mix => Setup(trip, mix))
-  if options.out is some(out) { save(out, setups, options.file) }
+  warnings = if options.out is some(out) { save(out, setups, options.file) } else { [] }
   Console.print(setups.map(setup => overview.text(setup)).join("\n\n").trim_end())
+
+  // These come last, so that a long overview doesn't push them off the screen.
+  for warning in warnings { Log.line("chutes: {system.unquoted_line(warning)}") }
 }
 
 fn main() -> u8 {

@@ -1,5 +1,8 @@
 // These tests run the real main on a simulated machine.
-import server/scenarios { CommandResult, check_concurrent, read_file, run_command, write_file }
+import tasks
+import server/scenarios {
+  CommandResult, check_concurrent, main_host, read_file, run_command, write_file,
+}
 
 // Cod has two chutes' worth of orders, and there's only one more chute for the rest.
 const short_trip = """
@@ -413,6 +416,67 @@ test "after any saves, each sheet is this run's or is warned about and unchanged
   })
 }
 
+test "a folder that's written under another spelling isn't warned about" with scenarios {
+  with_tool(() => {
+    main_host().edit_disk(disk => { disk.ignores_case = true })
+    write_file("out/WINTER/labels.txt", "old")
+    expect run_command("trip -o out").stderr == ""
+    expect read_file("out/WINTER/labels.txt")?.contains("B02C89") == true
+  })
+}
+
+test "a warning is one line, and a folder with a sheet's name isn't a sheet" with scenarios {
+  with_tool(() => {
+    for path in ["last year/cards.txt", "two\nlines/cards.txt", "scans/labels.txt/page"] {
+      write_file("out/{path}", "x")
+    }
+
+    expect run_command("trip -o out/").stderr
+      == old_sheets_in("out/last year") + old_sheets_in(`out/two\x0alines`)
+  })
+}
+
+test "a folder that can't be looked into is warned of, and hides no other" with scenarios {
+  with_tool(() => {
+    for name in ["autumn", "spring"] { write_file("out/{name}/overview.txt", "old") }
+    main_host().edit_disk(disk => { disk.denied = ["out/autumn/overview.txt"] })
+    expect run_command("trip -o out") == CommandResult {
+      stdout: run_command("trip").stdout,
+      stderr: "chutes: couldn't look through out for old sheets: "
+        + "\"out/autumn/overview.txt\": access is denied\n"
+        + old_sheets_in("out/spring"),
+    }
+  })
+}
+
+test "an output folder that can't be looked through is warned of instead" with scenarios {
+  with_tool(() => {
+    write_file("out/autumn/overview.txt", "old")
+    main_host().edit_disk(disk => { disk.denied = ["out/autumn"] })
+    expect run_command("trip -o out") == CommandResult {
+      stdout: run_command("trip").stdout,
+      stderr: "chutes: couldn't look through out for old sheets: \"out\": access is denied\n",
+    }
+  })
+}
+
+test "whatever fails, old sheets are unchanged, and only a save that succeeds warns"
+    with scenarios {
+  with_tool(() => {
+    write_file("out/autumn/labels.txt", "old")
+    var result = CommandResult {}
+    simulate(() => { result = run_command("trip -o out") })
+
+    expect read_file("out/autumn/labels.txt") == "old"
+    if result.exit_code == 0 {
+      expect result.stderr == old_sheets_in("out/autumn")
+        or result.stderr.starts_with("chutes: couldn't look through out for old sheets: ")
+    } else {
+      expect not result.stderr.contains("didn't write")
+    }
+  })
+}
+
 test "the foreman's file is never replaced, and a failed save exits with 3" with scenarios {
   with_tool(() => {
     expect run_command("trip -o out").exit_code == 0
@@ -445,5 +509,18 @@ test "two runs at once act as if one ran after the other" with scenarios {
   with_tool(() => {
     write_file("other", short_trip.replace("chutes 3", "chutes 4"))
     check_concurrent("trip -o out", "other -o out")
+  })
+}
+
+test "of two runs at once with different mixes, the later warns of the other's" with scenarios {
+  with_tool(() => {
+    write_file("other", summer_trip)
+    var warnings = List<Text>()
+    simulate(only: [], () => {
+      warnings = tasks.map(["trip", "other"], file => run_command("{file} -o out").stderr)
+    })
+
+    expect warnings == ["", old_sheets_in("out/winter")]
+      or warnings == [old_sheets_in("out/summer"), ""]
   })
 }

@@ -7,6 +7,13 @@ import ./overview
 import ./setup { Setup }
 import ./trip { Order }
 
+pub table Kind | file_name: Str {
+  overview     | "overview.txt"
+  cards        | "cards.txt"
+  labels       | "labels.txt"
+  settings     | "settings.csv"
+}
+
 pub data Sheet { file_name: Text, text: Text }
 
 const cut_line = "-".repeat(60) + "\n"
@@ -75,10 +82,14 @@ fn labels(setup: Setup) -> Text {
 }
 
 pub fn all_for(setup: Setup) -> List<Sheet> {
-  [
-    Sheet { file_name: "overview.txt", text: overview.text(setup) },
-    Sheet { file_name: "cards.txt", text: cards(setup) },
-    Sheet { file_name: "labels.txt", text: labels(setup) },
-    Sheet { file_name: "settings.csv", text: settings_csv(setup) },
-  ]
+  Kind.all.map(kind => {
+    text = match kind {
+      :overview => overview.text(setup)
+      :cards => cards(setup)
+      :labels => labels(setup)
+      :settings => settings_csv(setup)
+    }
+
+    Sheet { file_name: kind.file_name, text }
+  })
 }

@@ -25,6 +25,16 @@ expect_text out 'MIX summer, setup F6B68B'
 expect_text out 'Cod          1500 to 3748 g      1  33.7%  A-102'
 expect_text out 'Displaced by C-302 (priority 3), which got the last free chute.'
 
+# Only sheets/autumn is old. The summer mix is saved through a link, and other links aren't followed.
+mkdir -p sheets/autumn sheets/stored elsewhere
+touch sheets/autumn/cards.txt sheets/stored/cards.txt elsewhere/cards.txt
+ln -s stored sheets/summer
+ln -s winter sheets/current
+ln -s ../elsewhere sheets/outside
+ln -s loop sheets/loop
+expect_exit 0 "$PROGRAM" "$example" --out sheets
+echo "chutes: sheets/autumn has sheets that this run didn't write" | diff - err
+
 expect_exit 2 "$PROGRAM" missing
 expect_text err 'no such file or folder'
 
