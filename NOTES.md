@@ -1,26 +1,7 @@
 # Notes
 
 ## Open questions
-SPEC.md is a short brief. These are the choices that its owner is most likely to want changed.
-
-- **Is there a range too thin for a chute?** Not today. Different yields can leave a piece of one
-  gram, which wins a chute over 40% of the catch for a less urgent order. An order with just such a
-  piece counts as served. The alternative is a least share or width, which the owner would set.
-- **Is a fish of exactly 2 kg in the grade 1-2 kg?** No. A band includes its lower limit and stops
-  just short of its upper one, so 1-2 kg and 2-4 kg don't overlap. A buyer who reads it the other
-  way still gets no fish outside the grade.
-- **May one chute serve several orders?** Yes. It carries the label of every order whose grade
-  contains its whole range, and the crew fills them in the card's order. The brief has no order
-  quantities, so the crew decides when an order is filled.
-- **Are priorities strict?** Yes. A thin range for priority 1 wins a chute over a rich one for
-  priority 2. To let the expected catch decide between orders, give them the same priority.
-- **Are ranges merged when there are chutes to spare?** No, since merging takes fish from the
-  narrower grade.
-- **What is a catch mix?** Shares of the catch by species and whole weight, each spread evenly over
-  its weights. It decides which ranges are worth a chute, and it's taken at its word: when chutes
-  are short, an urgent order gives up weights that aren't expected if that serves another order.
-- **Does the grader know the species?** It's assumed to, and all species share one set of chutes. A
-  chute other than the leftovers takes one unbroken range of one species.
+None.
 
 ## Rules that must always hold
 1. Every whole-gram weight of every species goes to exactly one chute, counting the leftovers.
@@ -35,6 +16,12 @@ SPEC.md is a short brief. These are the choices that its owner is most likely to
 8. Sheets that the foreman is warned about are never changed or removed.
 
 ## Other rules
+- One chute may serve several orders. It carries the label of every order whose grade contains its
+  whole range. Orders have no quantities, so the crew decides when one is filled.
+- A catch line's share is spread evenly over its weights. The mix is taken at its word: when chutes
+  are short, an urgent order gives up weights that aren't expected if that serves another order.
+- The grader is assumed to know the species, and all species share one set of chutes. A chute other
+  than the leftovers takes one unbroken range of one species.
 - A yield is the weight of the piece that's graded, as a share of the whole fish. For fillets that
   are graded singly, list the yield of one fillet.
 - Listed weights are whole grams, in g or kg, up to 1000 kg. Percentages have up to two decimals.
@@ -46,7 +33,7 @@ SPEC.md is a short brief. These are the choices that its owner is most likely to
   typed. No two orders or mixes may share a name, and a mix's name is one word of letters, digits,
   hyphens and underscores. Letters that look alike but are from two alphabets count as different.
 - A species and its yield are listed above the lines that use them.
-- A stray line break inside a comment, such as a lone CR, is a mistake, since it could hide an order.
+- A stray line break in a comment, such as a lone CR, is a mistake, since it could hide an order.
 - Only the first mistake in a file is reported, and nothing is saved.
 - Chutes are numbered by species, as listed, and then by weight. No chute is used for a cut that
   helps nobody, so one may be unused while an order that needs two more is unserved.

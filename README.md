@@ -75,6 +75,10 @@ After the last priority, spare chutes take ordered fish that the mix doesn't exp
 ties go to the more urgent order, and then to the one listed first. So a less urgent order never
 changes how much an urgent one may pack, but can lose its chute to a cut that urgent orders share.
 
+Priorities are strict, and there's no least size for a chute. Even one gram for an urgent order can
+win a chute over a rich range for a less urgent one, and the overview's Catch column shows it. To
+let the expected catch decide between orders, give them the same priority.
+
 An unserved order is displaced by the broader or overlapping grades that take its fish, and by the
 orders that got the last chute, which are those that would lose fish with one chute fewer.
 

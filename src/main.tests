@@ -228,6 +228,27 @@ test "a less urgent order may share fish at no cost to an urgent one" with scena
   expect_overview(trip, expected)
 }
 
+test "one gram for an urgent order wins a chute, and the Catch column shows it" with scenarios {
+  with_tool(() => {
+    write_file(
+      "trip",
+      """
+        chutes 2
+        [species]
+        Cod | round | 100%
+        [orders]
+        A | Aveiro | Cod | round | 1000-1001 g | 1
+        B | Humber | Cod | round | 4+ kg | 2
+        [mix winter]
+        Cod | 1-6 kg | 100%
+        """,
+    )
+    stdout = run_command("trip").stdout
+    expect stdout.contains("\nCod          1000 to 1000 g      1   <0.1%  A\n")
+    expect stdout.contains("\nUNSERVED ORDERS\nB (priority 2)")
+  })
+}
+
 test "unused chutes are named" with scenarios {
   with_tool(() => {
     write_file("trip", short_trip.replace("chutes 3", "chutes 7"))
