@@ -1,7 +1,6 @@
 // Checks the rules in NOTES.md from the foreman's file to the text of the sheets, on trips with
 // real weights, any yields and awkward names. What's expected is worked out from the generated
 // values, without the program's conversion or its way of writing weights.
-import arrays
 import csv
 import random
 import ./forecast { Amount }
@@ -307,16 +306,18 @@ fn ordinary_trip(edit rng: random.Rng) -> DrawnTrip {
     priority: 1 + rng.below(3),
   })
 
+  catches = [0, 0, 1, 1].map(species => DrawnCatch {
+    species,
+    limits: Limits { low: rng.below(12), nudge: 0, extra_width: 8 + rng.below(9) },
+    share: 1 + rng.below(25),
+  })
+
   DrawnTrip {
     chutes: 2 + rng.below(5),
     yields: [[6670, 10_000], [7140, 10_000]],
     orders: [orders[0], orders[1], orders[2]],
     more_orders: orders[3..],
-    catches: arrays.map([0, 0, 1, 1], species => DrawnCatch {
-      species,
-      limits: Limits { low: rng.below(12), nudge: 0, extra_width: 8 + rng.below(9) },
-      share: 1 + rng.below(25),
-    }),
+    catches: [catches[0], catches[1], catches[2], catches[3]],
   }
 }
 

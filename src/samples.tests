@@ -1,5 +1,4 @@
 // Trips for the tests of several modules.
-import arrays
 import random
 import ./trip { Catch, Mix, Order, Trip }
 import ./trip_file
@@ -75,14 +74,18 @@ pub fn crowded_trip(seed: u64) -> Trip {
     priority: 1 + rng.below(3),
   })
 
-  catches = arrays.map([false, false, true], is_ling => SmallCatch {
+  catches = [false, false, true].map(is_ling => SmallCatch {
     is_ling,
     low: rng.below(5),
     width: 3 + rng.below(2),
     tens: 1 + rng.below(3),
   })
 
-  SmallTrip { chutes: 2 + rng.below(3), orders, catches }.trip()
+  SmallTrip {
+    chutes: 2 + rng.below(3),
+    orders,
+    catches: [catches[0], catches[1], catches[2]],
+  }.trip()
 }
 
 // Whether the buyer would accept this whole fish, worked out without the program's conversion.

@@ -25,7 +25,7 @@ expect_text out 'MIX summer, setup F6B68B'
 expect_text out 'Cod          1500 to 3748 g      1  33.7%  A-102'
 expect_text out 'Displaced by C-302 (priority 3), which got the last free chute.'
 
-# Only sheets/autumn is old. The summer mix is saved through a link, and other links aren't followed.
+# Only sheets/autumn is old. Mix summer is saved through a link, and other links aren't followed.
 mkdir -p sheets/autumn sheets/stored elsewhere
 touch sheets/autumn/cards.txt sheets/stored/cards.txt elsewhere/cards.txt
 ln -s stored sheets/summer
