@@ -11,13 +11,24 @@ None.
 4. No order goes missing: each has a chute, or is named along with what displaced it.
 5. Listing less urgent orders never changes how much of the expected catch a more urgent order may
    pack, First and Later together.
-6. The settings, cards and labels of a mix describe the same setup.
+6. The settings, cards and labels of a mix, or of one of its stages, describe the same setup.
 7. No line that begins with # ever adds anything to the trip.
 8. Sheets that the foreman is warned about are never changed or removed.
+9. No order is ever planned more than its quantity.
+10. No fish is counted twice: before rounding, the whole weight behind what's packed, plus the
+    leftovers, is exactly the catch.
+11. A mix's folder never holds sheets from two different runs' plans.
+12. The foreman's own file is never replaced or removed.
+
+In a mix that's planned in stages, rules 1 to 6 hold within each stage, for the orders still open.
 
 ## Other rules
 - One chute may serve several orders. It carries the label of every order whose grade contains its
-  whole range. Orders have no quantities, so the crew decides when one is filled.
+  whole range. A plan gives all its fish to the first label, and never fills an order that has no
+  quantity.
+- A stage's setup is chosen as if the filled orders weren't listed, and takes no account of the
+  quantities. A stage ends the moment an order is filled or the catch is in, however soon that is.
+- An order's first stage is the first in which it packs anything, even if that prints as 0 kg.
 - A catch line's share is spread evenly over its weights. The mix is taken at its word: when chutes
   are short, an urgent order gives up weights that aren't expected if that serves another order.
 - The grader is assumed to know the species, and all species share one set of chutes. A chute other
@@ -39,8 +50,14 @@ None.
   helps nobody, so one may be unused while an order that needs two more is unserved.
 - Orders of one priority on a chute are filled as they're listed.
 - Expected shares are compared exactly, so two that print alike may not be a tie.
-- Saving replaces a mix's four files, but never the foreman's own file. Mixes are saved in turn. If
+- Saving first removes a mix's plan, its four sheets and those in its stage folders, staged or not,
+  and then each stage folder that's empty. Mixes are saved in turn, each with its plan last. If
   that's cut short, one may lack sheets and the later ones keep their old sheets until the next run.
+- A stage folder is named `stage-` and a number from 1 up, with no leading zero. So `stage-01` and
+  `stage-1-old` are the foreman's, as is `Stage-1` unless the disk ignores case.
+- If a new sheet would replace the foreman's file, the save stops before it changes that mix. If his
+  file only has the name of an old sheet, it stays and the save goes on.
+- A dropped mix's folder is warned about once, whether it holds sheets, a plan or a stage's sheets.
 - The look for old sheets follows no link, since a link isn't a folder or a file. A folder counts as
   written if a mix was saved to it by any name, as through a link or on a disk that ignores case.
 - A folder inside the output folder that can't be looked into gets a warning that says so, and the
