@@ -1,5 +1,5 @@
 // How weights and percentages are written, in the foreman's file and on the sheets.
-import ./weights { Band, ListedGrams, Percent, Range, Unit }
+import ./weights { Band, Kilos, ListedGrams, Percent, Range, Unit }
 
 type Kilograms = Decimal(3)
 
@@ -19,6 +19,13 @@ pub fn read_whole_number(text: Str) -> Int? { read_scaled(text, 0) }
 // The sign is required, so that a yield of 0.67 isn't read as 0.67%.
 pub fn read_percent(text: Str) -> Percent? {
   Percent.of(try read_scaled(try text.strip_suffix("%"), 2))
+}
+
+// Reads a weight such as "2,5 t" or "800 kg".
+pub fn read_kilos(text: Str) -> Kilos? {
+  plain = text.lower_ascii()
+  if plain.strip_suffix("t") is some(tonnes) { return Kilos.of(try read_scaled(tonnes, 3)) }
+  Kilos.of(try read_whole_number(try plain.strip_suffix("kg")))
 }
 
 fn read_grams(text: Str, unit: Unit) -> ListedGrams? {

@@ -42,6 +42,29 @@ test "percentages need their sign, and are above 0 and at most 100" {
   expect read_percent(each("0.67", "0%", "100.01%", "-5%", "%", "66.667%")) is none
 }
 
+test "a quantity or a catch is read in kilograms or tonnes" {
+  expect read_kilos("800 kg") == 800
+  expect read_kilos(each("2,5 t", "2.500T", "2500KG")) == 2500
+  expect read_kilos(each("1 kg", "0,001 t")) == 1
+  expect read_kilos(each("100000 t", "100000000 kg")) == 100_000_000
+}
+
+test "a quantity or a catch that's unclear, too fine or out of range is refused" {
+  unclear = ["", "t", "800", "800 g", "2 kt", "2 tonnes", "1 000 kg", "1e3 kg", "1-2 t", "+1 t"]
+  too_fine = ["12,000 kg", "1.0 kg", "1,0000 t", "1, t", ",5 t"]
+  out_of_range = [
+    "0 kg",
+    "0,000 t",
+    "-1 t",
+    "100000,001 t",
+    "100000001 kg",
+    "9999999999999999999 t",
+  ]
+  for text in unclear { expect read_kilos(text) is none }
+  for text in too_fine { expect read_kilos(text) is none }
+  for text in out_of_range { expect read_kilos(text) is none }
+}
+
 test "a range is printed with its last gram" {
   expect range_text(Range { low: 1500, end: 2999 }) == "1500 to 2998 g"
   expect range_text(Range { low: 1500, end: none }) == "1500 g and up"

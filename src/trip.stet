@@ -1,6 +1,6 @@
 // What the foreman lists for a trip: the grader, the species, the orders and the expected catches.
 import ./notation
-import ./weights { Band, ListedGrams, Percent, Range }
+import ./weights { Band, Kilos, ListedGrams, Percent, Range }
 
 // Stands on the sheets for the species that the foreman didn't list.
 pub const other_species = "(any other)"
@@ -19,12 +19,15 @@ pub data Order {
   yield: Percent,
   band: Band,
   priority: Priority,
+  // In trimmed weight. An order that has none is never filled.
+  quantity: Kilos? = none,
 }
 
 // A share of the catch, which is spread evenly over the whole weights from `low` up to `end`.
 pub data Catch { species: Text, low: ListedGrams, end: ListedGrams, share: Percent } where low < end
 
-pub data Mix { name: Text, catches: List<Catch> }
+// `weight` is that of the whole catch. A mix that has one is planned in stages.
+pub data Mix { name: Text, catches: List<Catch>, weight: Kilos? = none }
 
 // Orders and catches spell each species exactly as `species` does.
 pub data Trip { chutes: ChuteCount, species: List<Text>, orders: List<Order>, mixes: List<Mix> }

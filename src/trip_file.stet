@@ -2,7 +2,7 @@
 import unicode
 import ./notation
 import ./trip { Catch, ChuteCount, Mix, Order, Priority, Trip, other_species }
-import ./weights { Band, Percent }
+import ./weights { Band, Kilos, Percent }
 
 // The line is none if the mistake is something that the file lacks.
 pub data Mistake { line: Int?, message: Text }
@@ -48,6 +48,13 @@ fn read_band(text: Str) -> Band {
 fn read_percent(text: Str) -> Percent {
   notation.read_percent(as_seen(text)) else fail BadLine {
     message: "'{text}' isn't a percentage like 66.7% (0.01% to 100%, with up to two decimals)",
+  }
+}
+
+fn read_kilos(text: Str) -> Kilos {
+  notation.read_kilos(as_seen(text)) else fail BadLine {
+    message: "'{text}' isn't a weight like 2.5 t or 800 kg "
+      + "(1 kg to 100000 t, with no decimals in kg and up to three in t)",
   }
 }
 
@@ -114,9 +121,14 @@ fn Reader.read_species(edit self, cells: [Str]) {
   }
 }
 
+fn wrong_order_columns() -> BadLine {
+  BadLine { message: "expected order | buyer | species | trim | band | priority, and any quantity" }
+}
+
 fn Reader.read_order(edit self, cells: [Str]) {
-  [name, buyer, species_name, trim_name, band, priority_text] = cells
-    else fail BadLine { message: "expected order | buyer | species | trim | band | priority" }
+  [name, buyer, species_name, trim_name, band, priority_text] =
+    cells.first_items(6) else fail wrong_order_columns()
+  if cells.size > 7 { fail wrong_order_columns() }
   if not @order_keys.add(name_key(name)) {
     fail BadLine { message: "there's already an order {name}" }
   }
@@ -133,10 +145,28 @@ fn Reader.read_order(edit self, cells: [Str]) {
     yield: trim.yield,
     band: read_band(band),
     priority,
+    quantity: if cells.get(6) is some(cell) { read_kilos(cell) } else { none },
   })
 }
 
+// Returns the rest of a line such as "catch 400 t". A line with columns is about a species,
+// whatever that's called.
+fn catch_weight_in(cells: [Str]) -> Text? {
+  [cell] = cells else return none
+  (try as_seen(cell).lower_ascii().strip_prefix("catch")).trim()
+}
+
+fn Reader.read_catch_weight(edit self, text: Str) {
+  edit mix = @mixes[@mixes.size - 1]
+  if mix.weight is not none {
+    fail BadLine { message: "the catch of mix {mix.name} is given twice" }
+  }
+
+  mix.weight = read_kilos(text)
+}
+
 fn Reader.read_catch(edit self, cells: [Str]) {
+  if catch_weight_in(cells) is some(weight) { return @read_catch_weight(weight) }
   [species_name, sizes, share] = cells
     else fail BadLine { message: "expected species | whole weights | share of the catch" }
   species = @listed_species(species_name)
@@ -225,8 +255,16 @@ pub fn read(text: Str) -> Trip {
   chutes = reader.chutes else fail lacks("the number of chutes at its top, as in 'chutes 6'")
   if reader.orders.is_empty() { fail lacks("an order under [orders]") }
   if reader.mixes.is_empty() { fail lacks("an expected catch, under [mix NAME]") }
+  has_quantities = reader.orders.any(order => order.quantity is not none)
   for mix in reader.mixes {
-    if mix.catches.is_empty() { fail lacks("a catch under [mix {mix.name}]") }
+    if mix.catches.is_empty() {
+      by_species = if mix.weight is none { "" } else { " by species, as in 'Cod | 1-4 kg | 60%'" }
+      fail lacks("a catch under [mix {mix.name}]{by_species}")
+    }
+
+    if has_quantities and mix.weight is none {
+      fail lacks("a catch like 'catch 400 t' under [mix {mix.name}], since orders have quantities")
+    }
   }
 
   Trip { chutes, species: reader.species, orders: reader.orders, mixes: reader.mixes }

@@ -81,6 +81,39 @@ test "a mistake is reported with its line" {
   expect mistake_in(valid.replace(good, bad)).first_bytes(expected.size) == expected
 }
 
+const staged = valid.replace("kg | 2", "kg | 2 | 2,5 t") + "\ncatch 400 t"
+
+test "an order may have a quantity, and a mix a catch anywhere in its section" {
+  trip = read(staged)
+  expect (trip.orders[0].quantity, trip.mixes[0].weight) == (2500, 400_000)
+  expect read(staged.replace("\ncatch 400 t", "").replace("vår]", "vår]\nCATCH 400000kg")) == trip
+
+  two_mixes = read(valid + "\n[mix høst]\ntusk | 1-2 kg | 5%\ncatch 1 kg\ntusk | 2-3 kg | 5%")
+  expect two_mixes.mixes.map(mix => mix.weight) == [none, 1]
+}
+
+test "a species may be called catch" {
+  trip = read(staged.replace("tusk", "catch 1 t") + "\ncatch 1 t | 1-2 kg | 5%")
+  expect (trip.mixes[0].catches[1].species, trip.mixes[0].weight) == ("catch 1 t", 400_000)
+}
+
+test "a mistake in a quantity or a catch is reported with its line" {
+  (good, bad, expected) = each(
+    ("2,5 t", "12,000 kg", "6: '12,000 kg' isn't a weight"),
+    ("2,5 t", "", "6: a column is empty"),
+    ("2,5 t", "2,5 t | 3 t", "6: expected order | buyer"),
+    ("400 t", "400", "10: '400' isn't a weight"),
+    ("400 t", "", "10: '' isn't a weight"),
+    ("400 t", "| 400 t", "10: expected species | whole weights"),
+    ("400 t", "400 t\ncatch 400 t", "11: the catch of mix vår is given twice"),
+    ("# A comment.", "catch 400 t", "7: expected order | buyer"),
+    ("[species]", "catch 400 t", "2: expected the number of chutes"),
+    ("catch", "# catch", "0: the file lacks a catch like 'catch 400 t' under [mix vår]"),
+    ("400 t", "400 t\n[mix b]\ncatch 1 t", "0: the file lacks a catch under [mix b] by species"),
+  )
+  expect mistake_in(staged.replace(good, bad)).first_bytes(expected.size) == expected
+}
+
 test "a # alone is a comment, and one later in a line is ordinary text" {
   expect read(valid.replace("# A comment.", "#")) == read(valid)
   trip = read(valid.replace("Fisk & Sønn", "#1 # Fisk").replace("tusk", "tusk #2"))
@@ -151,10 +184,11 @@ test "files that look the same are read the same, wherever an odd character is" 
     ("\u{feff}", ""),
   )
 
-  // One file has a blank line and an order that's commented out, and the other lacks a buyer.
+  // One file has a blank line and an order that's commented out, and another lacks a buyer.
   file = each(
     valid.replace("# A comment.", "\n# B | Vigo | blåkveite | H&G | 3+ kg | 1"),
     valid.replace("Fisk & Sønn", ""),
+    staged,
   )
 
   for (at, c) in unicode.char_indices(file) {
@@ -175,6 +209,7 @@ test "a line that begins with # is a comment or a mistake, wherever it is and wh
     "ling | H&G | 70%",
     "B | Vigo | blåkveite | H&G | 3+ kg | 1",
     "tusk | 1-2 kg | 10%",
+    "catch 400 t",
     "# ling",
     "| |",
     "ling\u{1b}",

@@ -9,6 +9,9 @@ pub const hundred_percent = 10_000
 pub type ListedGrams = Int where 0 <= it <= max_listed_grams
 pub type Percent = Int where 1 <= it <= hundred_percent
 
+// An order's quantity or a mix's catch, from 1 kg to 100000 t.
+pub type Kilos = Int where 1 <= it <= 100_000_000
+
 // The heaviest listed weight at the lowest yield gives the heaviest edge of a range.
 pub type Grams = Int where 0 <= it <= max_listed_grams * hundred_percent
 
