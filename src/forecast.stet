@@ -66,6 +66,10 @@ pub fn Forecast.amount(self, species: Str, range: Range) -> Amount {
   total(catches.map(part => amount_in(part, range, @parts_per_hundredth)))
 }
 
+pub fn Forecast.whole_catch(self) -> Amount {
+  @parts_per_hundredth.mul_int(weights.hundred_percent)
+}
+
 // Returns the amount that the mix's shares leave over.
 pub fn Forecast.unlisted(self) -> Amount {
   @parts_per_hundredth.mul_int(weights.hundred_percent - @catches.sum(part => part.share))

@@ -1,11 +1,9 @@
 // The foreman's sheet: the grader's settings, what each order gets, and which orders get nothing.
 import unicode
-import ./forecast { Amount }
-import ./grader { Chute }
 import ./notation { band_text, range_text }
 import ./setup { Setup }
 import ./shortage { Unserved }
-import ./trip { Order, other_species }
+import ./trip { Order }
 
 const legend = """
   Shares are of the expected catch. First: the order has first call on these fish. Later: it gets
@@ -14,23 +12,12 @@ const legend = """
 
 fn names(orders: [Order]) -> Text { orders.map(order => order.name).join(", ") }
 
-fn expected(setup: Setup, chutes: [Chute]) -> Amount {
-  forecast.total(chutes.map(chute => setup.forecast.amount(chute.species, chute.range)))
-}
-
 fn settings_table(setup: Setup) -> Text {
   var rows: List<List<Text>> = [["Species", "Whole weight", "Chute", "Catch", "Packed for"]]
   for setting in setup.settings {
     chute = setup.grader.chutes.first_where(chute => chute.number == setting.chute)
     purpose = if chute is some(used) { names(used.labels) } else { "(leftovers)" }
-    share = setup.forecast.share_text(
-      if setting.species == other_species {
-        setup.forecast.unlisted()
-      } else {
-        setup.forecast.amount(setting.species, setting.range)
-      }
-    )
-
+    share = setup.forecast.share_text(setup.amount_for(setting))
     rows.push([setting.species, range_text(setting.range), "{setting.chute}", share, purpose])
   }
 
@@ -49,8 +36,8 @@ fn unused_chutes(setup: Setup) -> Text {
 
 fn order_row(setup: Setup, order: Order) -> List<Text> {
   chutes = shortage.chutes_for(setup.grader, order)
-  offered = expected(setup, chutes)
-  first_call = expected(setup, chutes.filter(chute => chute.labels[0] == order))
+  offered = setup.amount_on(chutes)
+  first_call = setup.first_call(order)
   in_band = setup.forecast.amount(order.species, order.whole_range())
   [
     order.name,

@@ -1,17 +1,21 @@
-// Everything that's decided for one catch mix. All of the mix's sheets are written from this.
+// Everything that's decided for one catch mix, or one stage of it. Its sheets are written from
+// this.
 import codec
 import sha256
-import ./forecast { Forecast }
-import ./grader { Grader, Setting, is_labeled_from, takes }
+import ./forecast { Amount, Forecast }
+import ./grader { Chute, Grader, Setting, is_labeled_from, takes }
 import ./notation
 import ./search
 import ./shortage { Unserved }
-import ./trip { Mix, Trip, other_species }
+import ./trip { Mix, Order, Trip, other_species }
 import ./weights { is_in }
 
 pub type Setup {
+  // In a stage, this has just the orders that aren't filled.
   pub readonly trip: Trip,
   pub readonly mix: Mix,
+  // Stages are numbered from 1. This is none if the mix isn't planned in stages.
+  pub readonly stage: Int?,
   pub readonly forecast: Forecast,
   pub readonly grader: Grader,
   // The grader's whole program, by species as they're listed, and last for any other.
@@ -76,19 +80,36 @@ fn code_for(grader: Grader) -> Text {
   codec.hex(sha256.sha256(lines.join("\n"))[..3]).upper_ascii()
 }
 
-pub fn Setup.new(trip: Trip, mix: Mix) -> Setup {
-  claim result.trip == trip and result.mix == mix
+pub fn Setup.new(trip: Trip, mix: Mix, stage: Int? = none) -> Setup {
+  claim result.trip == trip and result.mix == mix and result.stage == stage
 
   grader = Grader(trip, search.best_spans(trip, mix, trip.chutes - 1))
   Setup {
     trip,
     mix,
+    stage,
     forecast: Forecast(mix),
     grader,
     settings: all_settings(trip, grader),
     unserved: shortage.find_unserved(trip, mix, grader),
     code: code_for(grader),
   }
+}
+
+// Returns how much of the expected catch goes to these chutes.
+pub fn Setup.amount_on(self, chutes: [Chute]) -> Amount {
+  forecast.total(chutes.map(chute => @forecast.amount(chute.species, chute.range)))
+}
+
+// Returns how much of the expected catch this setting sends.
+pub fn Setup.amount_for(self, setting: Setting) -> Amount {
+  if setting.species == other_species { return @forecast.unlisted() }
+  @forecast.amount(setting.species, setting.range)
+}
+
+// Returns the order's First share.
+pub fn Setup.first_call(self, order: Order) -> Amount {
+  @amount_on(@grader.chutes.filter(chute => chute.labels[0] == order))
 }
 
 // Nobody is blamed unfairly. A rival chute takes a fish that the unserved buyer would refuse, and

@@ -22,7 +22,7 @@ pub type Tally {
 // How a setup divides the catch, in parts of it. `first_call` has an amount for each account.
 pub data Shares { first_call: List<Amount>, leftovers: Amount }
 
-fn Shares.all_parts(self) -> Amount { forecast.total(@first_call).add(@leftovers) }
+pub fn Shares.all_parts(self) -> Amount { forecast.total(@first_call).add(@leftovers) }
 
 // How long a stage lasts: each part of the catch brings `units` divided by `divisor`.
 type Length { units: Integer, divisor: Integer }
