@@ -55,6 +55,8 @@ In a mix that's planned in stages, rules 1 to 6 hold within each stage, for the 
   that's cut short, one may lack sheets and the later ones keep their old sheets until the next run.
 - A stage folder is named `stage-` and a number from 1 up, with no leading zero. So `stage-01` and
   `stage-1-old` are the foreman's, as is `Stage-1` unless the disk ignores case.
+- A stage folder that's a link is cleared like any other. If it leads out of the mix's folder, the
+  save stops before it changes that mix.
 - If a new sheet would replace the foreman's file, the save stops before it changes that mix. If his
   file only has the name of an old sheet, it stays and the save goes on.
 - A dropped mix's folder is warned about once, whether it holds sheets, a plan or a stage's sheets.

@@ -1,7 +1,7 @@
 // Saves the sheets, in a folder for each catch mix, and finds those left by other runs.
 import io
 import ./setup { Setup }
-import ./sheets
+import ./sheets { Place, Sheet }
 
 pub type WouldReplaceSource {}
 
@@ -11,59 +11,98 @@ pub type Warning = old_sheets(folder: Text) | not_looked_through(io.Error)
 // `source` is the foreman's file, which is never replaced.
 pub fn save(out: Path, setups: [Setup], source: Path) -> List<Warning> {
   claim never uses files except [files.read, io.make_folders, io.lock, save_mix]
-  claim before save_mix(folder, _, _) {
+  claim before save_mix(folder, _, _, _) {
     any setup in setups { identical(folder, folder_of(setup, out)) }
   }
 
   io.make_folders(out)
   _lock = io.lock("{out}/")
   for setup in setups {
-    save_mix(folder_of(setup, out), sheets.all_for(setup), source)
+    mix_folder = folder_of(setup, out)
+    io.make_folders(mix_folder)
+    save_mix(mix_folder, find_stage_folders(mix_folder), sheets.all_for(setup), source)
   }
 
   find_old_sheets(out, setups) catch e { [:not_looked_through(e)] }
 }
 
-spec fn is_sheet(file: Path, folder: Path, mix_sheets: [sheets.Sheet]) -> Bool {
-  any sheet in mix_sheets { identical(file, path_of(sheet, folder)) }
+// Returns the names of the stage folders that a mix's folder has, including links to folders.
+fn find_stage_folders(folder: Path) -> List<Text> {
+  claim never uses files except [files.read]
+  claim if succeeds {
+    every name in result { sheets.is_stage_folder(name) }
+  }
+
+  // Stage-2 is only found by the name stage-2 on a disk that ignores case.
+  names = io.list_names(folder).map(name => name.lower_ascii())
+  names.filter(name => sheets.is_stage_folder(name) and io.stat("{folder}/{name}")?.kind == :folder)
 }
 
-fn save_mix(folder: Path, mix_sheets: [sheets.Sheet], source: Path) {
-  // Nothing is removed or written but this mix's own sheets.
-  claim never uses files except [files.read, io.make_folders, io.remove, io.save]
-  claim before io.remove(file, _) { is_sheet(file, folder, mix_sheets) }
-  claim before io.save(file, _, _) { is_sheet(file, folder, mix_sheets) }
+spec fn is_at(file: Path, folder: Path, places: [Place]) -> Bool {
+  any place in places { identical(file, path_of(place, folder)) }
+}
+
+fn save_mix(folder: Path, old_stages: [Text], mix_sheets: [Sheet], source: Path) {
+  // Nothing is removed or written but this mix's own sheets, and its stage folders once empty.
+  claim never uses files except [
+    files.read,
+    io.make_folders,
+    io.remove,
+    io.remove_folder_if_empty,
+    io.save,
+  ]
+  claim before io.remove(file, _) { is_at(file, folder, sheets.all_places(old_stages)) }
+  claim before io.remove_folder_if_empty(emptied, _) {
+    any name in old_stages { identical(emptied, inside(folder, name)) }
+  }
+
+  claim before io.save(file, _, _) {
+    any sheet in mix_sheets { identical(file, path_of(sheet.place, folder)) }
+  }
 
   claim before io.remove(file, _) { io.is_same_file(file, source) returned false }
   claim before io.save(file, _, _) { io.is_same_file(file, source) returned false }
 
   // The old sheets all go before any new one comes. A run that's cut short may then leave a sheet
-  // missing, but never new settings beside old labels.
+  // missing, but never new settings beside old labels, or a stage of an earlier plan.
   claim before io.save(_, _, _) {
-    every sheet in mix_sheets { io.remove(path_of(sheet, folder), _) returned _ }
+    every place in sheets.all_places(old_stages) {
+      io.remove(path_of(place, folder), _) returned _
+        or io.is_same_file(path_of(place, folder), source) returned true
+    }
   }
 
-  io.make_folders(folder)
   for index, sheet in mix_sheets {
     invariant every done in mix_sheets[..index] {
-      io.is_same_file(path_of(done, folder), source) returned false
+      io.is_same_file(path_of(done.place, folder), source) returned false
     }
 
-    if io.is_same_file(path_of(sheet, folder), source) { fail WouldReplaceSource {} }
+    if io.is_same_file(path_of(sheet.place, folder), source) { fail WouldReplaceSource {} }
   }
 
-  for index, sheet in mix_sheets {
-    invariant every done in mix_sheets[..index] { io.remove(path_of(done, folder), _) returned _ }
+  old_places = sheets.all_places(old_stages)
+  for index, place in old_places {
+    invariant every done in old_places[..index] {
+      io.remove(path_of(done, folder), _) returned _
+        or io.is_same_file(path_of(done, folder), source) returned true
+    }
 
-    io.remove(path_of(sheet, folder))
+    file = path_of(place, folder)
+    if not io.is_same_file(file, source) { io.remove(file) }
   }
 
-  for sheet in mix_sheets { io.save(path_of(sheet, folder), sheet.text) }
+  for name in old_stages { _ = io.remove_folder_if_empty(inside(folder, name)) }
+  for sheet in mix_sheets { io.save(path_of(sheet.place, folder), sheet.text) }
 }
 
 fn folder_of(setup: Setup, out: Path) -> Path { "{out}/{setup.mix.name}" }
 
-fn path_of(sheet: sheets.Sheet, folder: Path) -> Path { "{folder}/{sheet.file_name}" }
+fn inside(folder: Path, name: Str) -> Path { "{folder}/{name}" }
+
+fn path_of(place: Place, folder: Path) -> Path {
+  stage = place.stage_folder else return inside(folder, place.file_name)
+  inside(inside(folder, stage), place.file_name)
+}
 
 fn find_old_sheets(out: Path, setups: [Setup]) -> List<Warning> {
   claim never uses files except [files.read]

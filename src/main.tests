@@ -512,6 +512,61 @@ test "the foreman's file is never replaced, and a failed save exits with 3" with
   })
 }
 
+// Returns the paths of all that is in a folder, at any depth. Those of folders end in a slash.
+fn paths_in(folder: Str) -> List<Text> {
+  var paths = List<Text>()
+  main_host().edit_disk(disk => {
+    for path, _ in disk.files {
+      if path.strip_prefix("{folder}/") is some(rest) { paths.push(rest) }
+    }
+
+    for path, _ in disk.folders {
+      if path.strip_prefix("{folder}/") is some(rest) { paths.push("{rest}/") }
+    }
+  })
+
+  paths.sorted()
+}
+
+test "saving removes an earlier plan and its stages, and nothing else" with scenarios {
+  old_sheets: List<Text> = ["plan.txt", "stage-3/labels.txt", "stage-12/cards.txt"]
+    + sheet_names.map(name => "stage-1/{name}")
+  others: List<Text> = [
+    "notes.txt", "stage-2", "stage-3/notes.txt", "stage-3/plan.txt", "stage-3/old/cards.txt",
+    "stage-0/cards.txt", "stage-01/cards.txt", "stage-1-old/cards.txt", "stage-/cards.txt",
+    "Stage-4/cards.txt",
+  ]
+
+  with_tool(() => {
+    for path in old_sheets + others { write_file("out/winter/{path}", "old") }
+    expect run_command("trip -o out") == run_command("trip")
+    paths = paths_in("out/winter")
+    expect paths.filter(path => not path.ends_with("/")) == (others + sheet_names).sorted()
+    expect not paths.has("stage-1/") and not paths.has("stage-12/") and paths.has("stage-3/")
+    expect others.all(path => read_file("out/winter/{path}") == "old")
+  })
+}
+
+test "a stage under another spelling is removed from a disk that ignores case" with scenarios {
+  with_tool(() => {
+    main_host().edit_disk(disk => { disk.ignores_case = true })
+    write_file("out/winter/STAGE-4/Cards.txt", "old")
+    expect run_command("trip -o out").exit_code == 0
+    expect paths_in("out/winter") == sheet_names.sorted()
+  })
+}
+
+test "the foreman's file stays if it only has the name of an old sheet" with scenarios {
+  source = "out/winter/{each("plan.txt", "stage-2/cards.txt")}"
+  with_tool(() => {
+    write_file("out/winter/stage-2/labels.txt", "old")
+    write_file(source, short_trip)
+    expect run_command("{source} -o out") == run_command("trip")
+    expect read_file(source) == short_trip
+    expect read_file("out/winter/stage-2/labels.txt") is none
+  })
+}
+
 test "whatever fails, a folder never has sheets from two setups" with scenarios {
   with_tool(() => {
     expect run_command("trip -o out").exit_code == 0

@@ -14,7 +14,31 @@ pub table Kind | file_name: Str {
   settings     | "settings.csv"
 }
 
-pub data Sheet { file_name: Text, text: Text }
+pub const plan_file_name = "plan.txt"
+
+// Where a sheet is kept in its mix's folder.
+pub data Place { stage_folder: Text?, file_name: Text }
+
+pub data Sheet { place: Place, text: Text }
+
+pub fn is_stage_folder(name: Str) -> Bool {
+  number = name.strip_prefix("stage-") else return false
+  not number.is_empty() and number[0] != '0' and number.bytes.all(byte => byte.is_digit())
+}
+
+// Returns every place where a sheet could be, in a mix's folder that has these stage folders. The
+// plan comes first, so that it's gone before any of its stages are.
+pub fn all_places(stage_folders: [Text]) -> List<Place> {
+  var places: List<Place> = [Place { stage_folder: none, file_name: plan_file_name }]
+  for kind in Kind.all {
+    places.push(Place { stage_folder: none, file_name: kind.file_name })
+    for name in stage_folders {
+      places.push(Place { stage_folder: name, file_name: kind.file_name })
+    }
+  }
+
+  places
+}
 
 const cut_line = "-".repeat(60) + "\n"
 
@@ -90,6 +114,6 @@ pub fn all_for(setup: Setup) -> List<Sheet> {
       :settings => settings_csv(setup)
     }
 
-    Sheet { file_name: kind.file_name, text }
+    Sheet { place: Place { stage_folder: none, file_name: kind.file_name }, text }
   })
 }

@@ -35,6 +35,17 @@ ln -s loop sheets/loop
 expect_exit 0 "$PROGRAM" "$example" --out sheets
 echo "chutes: sheets/autumn has sheets that this run didn't write" | diff - err
 
+# A stage that's a link is cleared too, but the save stops if the link leaves the mix's folder.
+mkdir sheets/winter/moved
+touch sheets/winter/moved/cards.txt
+ln -s moved sheets/winter/stage-8
+expect_exit 0 "$PROGRAM" "$example" --out sheets
+test ! -e sheets/winter/stage-8/cards.txt
+ln -s ../autumn sheets/winter/stage-9
+expect_exit 3 "$PROGRAM" "$example" --out sheets
+test -e sheets/autumn/cards.txt
+test -e sheets/winter/cards.txt
+
 expect_exit 2 "$PROGRAM" missing
 expect_text err 'no such file or folder'
 
