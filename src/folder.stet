@@ -26,6 +26,12 @@ pub fn save(out: Path, setups: [Setup], source: Path) -> List<Warning> {
   find_old_sheets(out, setups) catch e { [:not_looked_through(e)] }
 }
 
+// Returns the names to look for stages by, in a folder that lists these. Only on a disk that
+// ignores case does stage-2 then lead to one that's listed as Stage-2.
+fn stage_names(listed: [Text]) -> List<Text> {
+  listed.map(name => name.lower_ascii()).filter(name => sheets.is_stage_folder(name))
+}
+
 // Returns the names of the stage folders that a mix's folder has, including links to folders.
 fn find_stage_folders(folder: Path) -> List<Text> {
   claim never uses files except [files.read]
@@ -33,9 +39,7 @@ fn find_stage_folders(folder: Path) -> List<Text> {
     every name in result { sheets.is_stage_folder(name) }
   }
 
-  // Stage-2 is only found by the name stage-2 on a disk that ignores case.
-  names = io.list_names(folder).map(name => name.lower_ascii())
-  names.filter(name => sheets.is_stage_folder(name) and io.stat("{folder}/{name}")?.kind == :folder)
+  stage_names(io.list_names(folder)).filter(name => io.stat(inside(folder, name))?.kind == :folder)
 }
 
 spec fn is_at(file: Path, folder: Path, places: [Place]) -> Bool {
@@ -113,8 +117,8 @@ fn find_old_sheets(out: Path, setups: [Setup]) -> List<Warning> {
   opened = io.Folder.open_to_read(out)
   var warnings = List<Warning>()
   for entry in opened.list() {
-    if entry.stat.kind != :folder or written.any(stat => stat.is_same_file(entry.stat)) { continue }
-    has_sheets = holds_sheets(opened, entry.name) catch e {
+    if not is_other_folder(entry.stat, written) { continue }
+    has_sheets = holds_old_sheets(opened, entry.name, written) catch e {
       warnings.push(:not_looked_through(e))
       continue
     }
@@ -125,6 +129,22 @@ fn find_old_sheets(out: Path, setups: [Setup]) -> List<Warning> {
   warnings
 }
 
+// `written` has the folders that this run saved a mix to.
+fn is_other_folder(stat: io.Stat, written: [io.Stat]) -> Bool {
+  stat.kind == :folder and not written.any(other => other.is_same_file(stat))
+}
+
 fn holds_sheets(out: io.Folder, name: Str) -> Bool {
   sheets.Kind.all.any(kind => out.stat("{name}/{kind.file_name}")?.kind == :file)
+}
+
+// Whether the folder holds any of the four sheets, a plan or a stage's sheets.
+fn holds_old_sheets(out: io.Folder, name: Str, written: [io.Stat]) -> Bool {
+  if holds_sheets(out, name) { return true }
+  if out.stat("{name}/{sheets.plan_file_name}")?.kind == :file { return true }
+  stage_names(out.list_names(name)).any(stage => {
+    out.stat("{name}/{stage}") is some(stat)
+      and is_other_folder(stat, written)
+      and holds_sheets(out, "{name}/{stage}")
+  })
 }

@@ -394,10 +394,15 @@ fn old_sheets_in(folder: Str) -> Text { "chutes: {folder} has sheets that this r
 
 // In order of their names.
 const folder_names: List<Text> = ["Winter", "høst", "winter", "winter-2"]
-const file_names: List<Text> = sheet_names + ["notes.txt", "labels.txt.bak", "old/labels.txt"]
+
+const saved_names: List<Text> =
+  sheet_names + ["plan.txt", "stage-1/cards.txt", "stage-10/settings.csv"]
+
+const file_names: List<Text> = saved_names
+  + ["notes.txt", "labels.txt.bak", "old/labels.txt", "stage-1/plan.txt", "stage-01/cards.txt"]
 
 type FolderIndex = Int where 0 <= it <= 3
-type FileIndex = Int where 0 <= it <= 6
+type FileIndex = Int where 0 <= it <= 11
 type Step = save(first: FolderIndex, second: FolderIndex) | leave_file(FolderIndex, FileIndex)
 type Steps = List<Step> where it.size <= 6
 
@@ -408,7 +413,7 @@ fn contents_of(folder: Str) -> List<Text?> {
 fn expect_save_to_warn(mixes: [Text]) {
   others = folder_names.filter(name => not mixes.has(name))
   before = others.map(name => contents_of(name))
-  stale = others.filter(name => sheet_names.any(file => read_file("out/{name}/{file}") is not none))
+  stale = others.filter(name => saved_names.any(file => read_file("out/{name}/{file}") is not none))
   catches = mixes.map(name => "[mix {name}]\nCod | 1-6 kg | 80%\n").join("")
   write_file("trip", short_trip.cut_text("[mix").0 + catches)
   expect run_command("trip -o out") == CommandResult {
@@ -434,6 +439,21 @@ test "after any saves, each sheet is this run's or is warned about and unchanged
         }
       }
     }
+  })
+}
+
+test "a dropped mix's plan or stages are warned about once, and left as they are" with scenarios {
+  paths: List<Text> = each(["plan.txt"], ["stage-2/labels.txt"], saved_names)
+  with_tool(() => {
+    for path in paths { write_file("out/autumn/{path}", "old") }
+    for path in ["stage-1", "stage-2/notes.txt", "plan.txt/page"] {
+      write_file("out/spring/{path}", "x")
+    }
+
+    before = paths_in("out/autumn")
+    expect run_command("trip -o out").stderr == old_sheets_in("out/autumn")
+    expect paths_in("out/autumn") == before
+    expect paths.all(path => read_file("out/autumn/{path}") == "old")
   })
 }
 

@@ -35,6 +35,13 @@ ln -s loop sheets/loop
 expect_exit 0 "$PROGRAM" "$example" --out sheets
 echo "chutes: sheets/autumn has sheets that this run didn't write" | diff - err
 
+# Nor is a folder old if its only stage is what a mix was just saved to, or is a link.
+mkdir -p linked/spring/stage-1
+ln -s spring/stage-1 linked/summer
+ln -s ../winter linked/spring/stage-2
+expect_exit 0 "$PROGRAM" "$example" --out linked
+diff /dev/null err
+
 # A stage that's a link is cleared too, but the save stops if the link leaves the mix's folder.
 mkdir sheets/winter/moved
 touch sheets/winter/moved/cards.txt
