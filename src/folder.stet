@@ -1,6 +1,6 @@
 // Saves the sheets, in a folder for each catch mix, and finds those left by other runs.
 import io
-import ./setup { Setup }
+import ./plan { Schedule }
 import ./sheets { Place, Sheet }
 
 pub type WouldReplaceSource {}
@@ -9,21 +9,21 @@ pub type WouldReplaceSource {}
 pub type Warning = old_sheets(folder: Text) | not_looked_through(io.Error)
 
 // `source` is the foreman's file, which is never replaced.
-pub fn save(out: Path, setups: [Setup], source: Path) -> List<Warning> {
+pub fn save(out: Path, schedules: [Schedule], source: Path) -> List<Warning> {
   claim never uses files except [files.read, io.make_folders, io.lock, save_mix]
   claim before save_mix(folder, _, _, _) {
-    any setup in setups { identical(folder, folder_of(setup, out)) }
+    any schedule in schedules { identical(folder, folder_of(schedule, out)) }
   }
 
   io.make_folders(out)
   _lock = io.lock("{out}/")
-  for setup in setups {
-    mix_folder = folder_of(setup, out)
+  for schedule in schedules {
+    mix_folder = folder_of(schedule, out)
     io.make_folders(mix_folder)
-    save_mix(mix_folder, find_stage_folders(mix_folder), sheets.all_for(setup), source)
+    save_mix(mix_folder, find_stage_folders(mix_folder), sheets.all_for(schedule), source)
   }
 
-  find_old_sheets(out, setups) catch e { [:not_looked_through(e)] }
+  find_old_sheets(out, schedules) catch e { [:not_looked_through(e)] }
 }
 
 // Returns the names to look for stages by, in a folder that lists these. Only on a disk that
@@ -96,10 +96,13 @@ fn save_mix(folder: Path, old_stages: [Text], mix_sheets: [Sheet], source: Path)
   }
 
   for name in old_stages { _ = io.remove_folder_if_empty(inside(folder, name)) }
-  for sheet in mix_sheets { io.save(path_of(sheet.place, folder), sheet.text) }
+  for sheet in mix_sheets {
+    if sheet.place.stage_folder is some(name) { io.make_folders(inside(folder, name)) }
+    io.save(path_of(sheet.place, folder), sheet.text)
+  }
 }
 
-fn folder_of(setup: Setup, out: Path) -> Path { "{out}/{setup.mix.name}" }
+fn folder_of(schedule: Schedule, out: Path) -> Path { "{out}/{schedule.mix_name()}" }
 
 fn inside(folder: Path, name: Str) -> Path { "{folder}/{name}" }
 
@@ -108,12 +111,12 @@ fn path_of(place: Place, folder: Path) -> Path {
   inside(inside(folder, stage), place.file_name)
 }
 
-fn find_old_sheets(out: Path, setups: [Setup]) -> List<Warning> {
+fn find_old_sheets(out: Path, schedules: [Schedule]) -> List<Warning> {
   claim never uses files except [files.read]
 
   // A name can't tell whether this run wrote to a folder, since a disk may ignore case, and a mix's
   // folder may be a link to another.
-  written = setups.filter_map(setup => io.stat(folder_of(setup, out)))
+  written = schedules.filter_map(schedule => io.stat(folder_of(schedule, out)))
   opened = io.Folder.open_to_read(out)
   var warnings = List<Warning>()
   for entry in opened.list() {

@@ -1,10 +1,10 @@
-// Reads the foreman's file, and prints and saves a grader setup for each of its catch mixes.
+// Reads the foreman's file, and prints and saves the grader's setups for each of its catch mixes.
 import cli
 import io
 import system
 import ./folder
 import ./overview
-import ./setup { Setup }
+import ./plan { Schedule }
 import ./trip { Trip }
 import ./trip_file
 
@@ -34,8 +34,8 @@ fn read_trip(file: cli.File) -> Trip {
 }
 
 // Returns the warnings to print.
-fn save(out: cli.File, setups: [Setup], source: cli.File) -> List<Text> {
-  warnings = folder.save(out.path(), setups, source.path()) catch e {
+fn save(out: cli.File, schedules: [Schedule], source: cli.File) -> List<Text> {
+  warnings = folder.save(out.path(), schedules, source.path()) catch e {
     reason = match e {
       folder.WouldReplaceSource(_) => "one would replace {source.text()}"
       io.Error(cause) => "{cause}"
@@ -53,9 +53,9 @@ fn save(out: cli.File, setups: [Setup], source: cli.File) -> List<Text> {
 
 fn run(options: Options) {
   trip = read_trip(options.file)
-  setups = trip.mixes.map(mix => Setup(trip, mix))
-  warnings = if options.out is some(out) { save(out, setups, options.file) } else { [] }
-  Console.print(setups.map(setup => overview.text(setup)).join("\n\n").trim_end())
+  schedules = trip.mixes.map(mix => Schedule(trip, mix))
+  warnings = if options.out is some(out) { save(out, schedules, options.file) } else { [] }
+  Console.print(schedules.flat_map(schedule => overview.all_for(schedule)).join("\n\n").trim_end())
 
   // These come last, so that a long overview doesn't push them off the screen.
   for warning in warnings { Log.line("chutes: {system.unquoted_line(warning)}") }

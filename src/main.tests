@@ -620,3 +620,148 @@ test "of two runs at once with different mixes, the later warns of the other's" 
       or warnings == [old_sheets_in("out/summer"), ""]
   })
 }
+
+const staged_trip = """
+  chutes 3
+  [species]
+  Cod | H&G | 66,7%
+  Saithe | H&G | 75%
+  [orders]
+  A-1 | Aveiro | Cod | H&G | 1-2 kg | 1 | 10 t
+  A-2 | Aveiro | Cod | H&G | 2+ kg | 1 | 24,5 t
+  S-3 | Klipp | Saithe | H&G | 1,5+ kg | 2 | 12000 kg
+  [mix winter]
+  catch 100 t
+  Cod | 1-6 kg | 70%
+  Saithe | 1-5 kg | 25%
+  """
+
+test "each stage gets an overview, and the plan follows them" with scenarios {
+  expected = """
+    MIX winter, stage 1, setup 077330
+
+    GRADER SETTINGS
+    Species      Whole weight    Chute  Catch  Packed for
+    Cod          0 to 1499 g         3   7.0%  (leftovers)
+    Cod          1500 to 2998 g      1  21.0%  A-1
+    Cod          2999 g and up       2  42.0%  A-2
+    Saithe       0 g and up          3  25.0%  (leftovers)
+    (any other)  0 g and up          3   5.0%  (leftovers)
+
+    ORDERS
+    Order  Priority  Product             Whole weight    Chutes  First  Later  Missed
+    A-1           1  Cod H&G 1-2 kg      1500 to 2998 g  1       21.0%     0%      0%
+    A-2           1  Cod H&G 2+ kg       2999 g and up   2       42.0%     0%      0%
+    S-3           2  Saithe H&G 1.5+ kg  2000 g and up   none       0%     0%   18.8%
+    Shares are of the expected catch. First: the order has first call on these fish. Later: it gets
+    them once the orders ahead of it on the chute are filled. Missed: in its band, but sent elsewhere.
+
+    UNSERVED ORDERS
+    S-3 (priority 2): Saithe H&G 1.5+ kg for Klipp
+      Displaced by A-1 (priority 1), which got the last free chute.
+
+
+    MIX winter, stage 2, setup C6D9C7
+
+    GRADER SETTINGS
+    Species      Whole weight   Chute  Catch  Packed for
+    Cod          0 to 2998 g        3  28.0%  (leftovers)
+    Cod          2999 g and up      1  42.0%  A-2
+    Saithe       0 to 1999 g        3   6.3%  (leftovers)
+    Saithe       2000 g and up      2  18.8%  S-3
+    (any other)  0 g and up         3   5.0%  (leftovers)
+
+    ORDERS
+    Order  Priority  Product             Whole weight   Chutes  First  Later  Missed
+    A-2           1  Cod H&G 2+ kg       2999 g and up  1       42.0%     0%      0%
+    S-3           2  Saithe H&G 1.5+ kg  2000 g and up  2       18.8%     0%      0%
+    Shares are of the expected catch. First: the order has first call on these fish. Later: it gets
+    them once the orders ahead of it on the chute are filled. Missed: in its band, but sent elsewhere.
+
+    Every order has a chute.
+
+
+    MIX winter, stage 3, setup 02AED7
+
+    GRADER SETTINGS
+    Species      Whole weight   Chute  Catch  Packed for
+    Cod          0 g and up         3  70.0%  (leftovers)
+    Saithe       0 to 1999 g        3   6.3%  (leftovers)
+    Saithe       2000 g and up      1  18.8%  S-3
+    (any other)  0 g and up         3   5.0%  (leftovers)
+    Chute 2 is unused.
+
+    ORDERS
+    Order  Priority  Product             Whole weight   Chutes  First  Later  Missed
+    S-3           2  Saithe H&G 1.5+ kg  2000 g and up  1       18.8%     0%      0%
+    Shares are of the expected catch. First: the order has first call on these fish. Later: it gets
+    them once the orders ahead of it on the chute are filled. Missed: in its band, but sent elsewhere.
+
+    Every order has a chute.
+
+
+    PLAN winter, catch 100000 kg
+
+    Stage  Setup   From kg   To kg  Filled
+        1  077330        0   71440  A-1
+        2  C6D9C7    71440   87427  A-2
+        3  02AED7    87427  100000  none
+
+    Order  Priority  Wanted kg  Packed kg  Short kg  First stage
+    A-1           1      10000      10000         0            1
+    A-2           1      24500      24500         0            1
+    S-3           2      12000       4016      7984            2
+
+    Leftovers: 42920 kg of whole fish
+
+    """
+  expect_overview(staged_trip, expected)
+}
+
+fn stage_paths(stages: Int) -> List<Text> {
+  var paths: List<Text> = ["plan.txt"]
+  for number in 1..=stages {
+    paths += ["stage-{number}/"] + sheet_names.map(name => "stage-{number}/{name}")
+  }
+
+  paths.sorted()
+}
+
+fn saved(path: Str) -> Text {
+  read_file("out/winter/{path}") else panic("{path} was saved")
+}
+
+test "a staged mix's folder has the plan as printed, and each stage's four sheets" with scenarios {
+  with_tool(() => {
+    write_file("trip", staged_trip)
+    result = run_command("trip -o out")
+    expect result == run_command("trip")
+    expect paths_in("out/winter") == stage_paths(3)
+    overviews = [1, 2, 3].map(number => saved("stage-{number}/overview.txt"))
+    expect result.stdout == (overviews + [saved("plan.txt")]).join("\n\n")
+
+    // Stage 2 has the sheets of a trip that has no A-1 and isn't planned in stages.
+    second = sheet_names.map(name => saved("stage-2/{name}"))
+    plain = staged_trip.replace("A-1", "# A-1").replace("catch", "# catch")
+    write_file("trip", plain.replace(" | 24,5 t", "").replace(" | 12000 kg", ""))
+    expect run_command("trip -o out").exit_code == 0
+    expect second == sheet_names.map(name => saved(name).replace("winter,", "winter, stage 2,"))
+    expect second[1].ends_with("\nMix winter, stage 2, setup C6D9C7\n")
+  })
+}
+
+test "a new sheet never replaces the foreman's file, and the old plan then stays" with scenarios {
+  source = "out/winter/{each("plan.txt", "stage-3/labels.txt")}"
+  with_tool(() => {
+    write_file("trip", staged_trip)
+    expect run_command("trip -o out").exit_code == 0
+    write_file(source, staged_trip)
+    expect run_command("{source} -o out") == CommandResult {
+      exit_code: 3,
+      stderr: "chutes: the sheets weren't all saved: one would replace {source}\n",
+    }
+
+    expect read_file(source) == staged_trip
+    expect paths_in("out/winter") == stage_paths(3)
+  })
+}

@@ -1,8 +1,11 @@
 // The foreman's sheet: the grader's settings, what each order gets, and which orders get nothing.
+// A mix that's planned in stages has one for each stage, and then its plan.
 import unicode
 import ./notation { band_text, range_text }
+import ./plan { Plan, Schedule }
 import ./setup { Setup }
 import ./shortage { Unserved }
+import ./tally { Account }
 import ./trip { Order }
 
 const legend = """
@@ -100,9 +103,55 @@ pub fn text(setup: Setup) -> Text {
   }
 
   [
-    "MIX {setup.mix.name}, setup {setup.code}\n",
+    "MIX {setup.title()}\n",
     "GRADER SETTINGS\n{settings_table(setup)}{unused_chutes(setup)}",
     "ORDERS\n{orders_table(setup)}{legend}\n",
     ending,
   ].join("\n")
+}
+
+fn stages_table(plan: Plan) -> Text {
+  var rows: List<List<Text>> = [["Stage", "Setup", "From kg", "To kg", "Filled"]]
+  for index, stage in plan.stages {
+    filled = if stage.filled.is_empty() { "none" } else { names(stage.filled) }
+    rows.push(["{index + 1}", stage.setup.code, "{stage.from_kg}", "{stage.to_kg}", filled])
+  }
+
+  unicode.format_table(rows, [:right, :left, :right, :right])
+}
+
+fn packed_row(plan: Plan, account: Account) -> List<Text> {
+  order = account.order
+  packed = plan.tally.packed_kg(account)
+  [
+    order.name,
+    "{order.priority}",
+    if order.quantity is some(wanted) { "{wanted}" } else { "-" },
+    "{packed}",
+    if order.quantity is some(wanted) { "{wanted - packed}" } else { "-" },
+    if plan.first_stage(order) is some(number) { "{number}" } else { "none" },
+  ]
+}
+
+fn packed_table(plan: Plan) -> Text {
+  heading: List<Text> = ["Order", "Priority", "Wanted kg", "Packed kg", "Short kg", "First stage"]
+  rows = plan.tally.accounts.map(account => packed_row(plan, account))
+  unicode.format_table([heading] + rows, [:left, :right, :right, :right, :right, :right])
+}
+
+pub fn plan_text(plan: Plan) -> Text {
+  [
+    "PLAN {plan.mix.name}, catch {plan.tally.catch_weight} kg\n",
+    stages_table(plan),
+    packed_table(plan),
+    "Leftovers: {plan.tally.leftovers_kg()} kg of whole fish\n",
+  ].join("\n")
+}
+
+// Returns what's printed for a mix, in order.
+pub fn all_for(schedule: Schedule) -> List<Text> {
+  match schedule {
+    :single(setup) => [text(setup)]
+    :staged(plan) => plan.stages.map(stage => text(stage.setup)) + [plan_text(plan)]
+  }
 }

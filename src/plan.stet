@@ -30,8 +30,7 @@ pub fn Plan.new(trip: Trip, mix: Mix, catch_weight: Kilos) -> Plan {
   var tally = Tally(trip.ranked_orders(), catch_weight), stages = List<Stage>()
   while not tally.is_catch_in() and not tally.open_orders().is_empty() {
     open = tally.open_orders()
-    as_listed = trip.orders.filter(order => open.has(order))
-    setup = Setup(Trip { ..trip, orders: as_listed }, mix, stage: stages.size + 1)
+    setup = Setup(trip.listing_only(open), mix, stage: stages.size + 1)
     from_kg = tally.caught_kg()
     tally = tally.after_stage(shares_of(setup, tally))
     still_open = tally.open_orders()
@@ -45,4 +44,19 @@ pub fn Plan.new(trip: Trip, mix: Mix, catch_weight: Kilos) -> Plan {
 // Returns the number of the first stage in which the order packs anything.
 pub fn Plan.first_stage(self, order: Order) -> Int? {
   1 + try @stages.find_where(stage => not stage.setup.first_call(order).is_zero())
+}
+
+// All that's decided for a mix.
+pub type Schedule = single(Setup) | staged(Plan)
+
+pub fn Schedule.new(trip: Trip, mix: Mix) -> Schedule {
+  catch_weight = mix.weight else return :single(Setup(trip, mix))
+  :staged(Plan(trip, mix, catch_weight))
+}
+
+pub fn Schedule.mix_name(self) -> Text {
+  match self {
+    :single(setup) => setup.mix.name
+    :staged(plan) => plan.mix.name
+  }
 }

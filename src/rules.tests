@@ -102,7 +102,7 @@ fn DrawnTrip.setup(self, orders: [Order]) -> Setup {
 }
 
 fn sheet(setup: Setup, file_name: Str) -> Text {
-  found = sheets.all_for(setup).first_where(sheet => sheet.place.file_name == file_name)
+  found = sheets.for_setup(setup).first_where(sheet => sheet.place.file_name == file_name)
   found?.text else panic("the sheet is written")
 }
 

@@ -96,6 +96,12 @@ pub fn Setup.new(trip: Trip, mix: Mix, stage: Int? = none) -> Setup {
   }
 }
 
+// Returns a title such as "winter, stage 2, setup 4C02C2".
+pub fn Setup.title(self) -> Text {
+  stage = if @stage is some(number) { ", stage {number}" } else { "" }
+  "{@mix.name}{stage}, setup {@code}"
+}
+
 // Returns how much of the expected catch goes to these chutes.
 pub fn Setup.amount_on(self, chutes: [Chute]) -> Amount {
   forecast.total(chutes.map(chute => @forecast.amount(chute.species, chute.range)))

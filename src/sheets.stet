@@ -1,9 +1,11 @@
-// The files for one catch mix: the grader's settings, the chute cards and the label texts.
+// The files for one catch mix: the grader's settings, the chute cards, the label texts and any
+// plan.
 import csv
 import unicode
 import ./grader { Chute }
 import ./notation { band_text, range_text }
 import ./overview
+import ./plan { Schedule }
 import ./setup { Setup }
 import ./trip { Order }
 
@@ -21,6 +23,8 @@ pub data Place { stage_folder: Text?, file_name: Text }
 
 pub data Sheet { place: Place, text: Text }
 
+fn plan_place() -> Place { Place { stage_folder: none, file_name: plan_file_name } }
+
 pub fn is_stage_folder(name: Str) -> Bool {
   number = name.strip_prefix("stage-") else return false
   not number.is_empty() and number[0] != '0' and number.bytes.all(byte => byte.is_digit())
@@ -29,7 +33,7 @@ pub fn is_stage_folder(name: Str) -> Bool {
 // Returns every place where a sheet could be, in a mix's folder that has these stage folders. The
 // plan comes first, so that it's gone before any of its stages are.
 pub fn all_places(stage_folders: [Text]) -> List<Place> {
-  var places: List<Place> = [Place { stage_folder: none, file_name: plan_file_name }]
+  var places: List<Place> = [plan_place()]
   for kind in Kind.all {
     places.push(Place { stage_folder: none, file_name: kind.file_name })
     for name in stage_folders {
@@ -53,7 +57,7 @@ fn settings_csv(setup: Setup) -> Text {
   out.take_text()
 }
 
-fn footer(setup: Setup) -> Text { "Mix {setup.mix.name}, setup {setup.code}\n" }
+fn footer(setup: Setup) -> Text { "Mix {setup.title()}\n" }
 
 fn card(setup: Setup, chute: Chute) -> Text {
   var rows = List<List<Text>>()
@@ -105,7 +109,8 @@ fn labels(setup: Setup) -> Text {
   (graded + [ungraded]).join(cut_line)
 }
 
-pub fn all_for(setup: Setup) -> List<Sheet> {
+pub fn for_setup(setup: Setup) -> List<Sheet> {
+  stage_folder = setup.stage.map(number => "stage-{number}")
   Kind.all.map(kind => {
     text = match kind {
       :overview => overview.text(setup)
@@ -114,6 +119,15 @@ pub fn all_for(setup: Setup) -> List<Sheet> {
       :settings => settings_csv(setup)
     }
 
-    Sheet { place: Place { stage_folder: none, file_name: kind.file_name }, text }
+    Sheet { place: Place { stage_folder, file_name: kind.file_name }, text }
   })
+}
+
+// The plan comes last, so that a folder which has one has all of its stages.
+pub fn all_for(schedule: Schedule) -> List<Sheet> {
+  match schedule {
+    :single(setup) => for_setup(setup)
+    :staged(plan) => plan.stages.flat_map(stage => for_setup(stage.setup))
+      + [Sheet { place: plan_place(), text: overview.plan_text(plan) }]
+  }
 }

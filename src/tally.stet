@@ -59,7 +59,7 @@ pub fn Tally.new(orders: [Order], catch_weight: Kilos) -> Tally {
 }
 
 fn Tally.stage_length(self, shares: Shares) -> Length {
-  var shortest = Length { units: @to_come, divisor: shares.all_parts() }
+  var shortest = Length { units: copy @to_come, divisor: shares.all_parts() }
   for index, account in @accounts {
     length = account.length_to_fill(shares.first_call[index], @scale) else continue
     if length.is_shorter_than(shortest) { shortest = length }

@@ -59,3 +59,8 @@ pub fn Trip.ranked_orders(self) -> List<Order> {
 
   @orders.sorted_by(order => order.priority)
 }
+
+// Returns the trip as it would be if the other orders weren't listed.
+pub fn Trip.listing_only(self, kept: [Order]) -> Trip {
+  Trip { ..self, orders: @orders.filter(order => kept.has(order)) }
+}
