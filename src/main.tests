@@ -765,3 +765,299 @@ test "a new sheet never replaces the foreman's file, and the old plan then stays
     expect paths_in("out/winter") == stage_paths(3)
   })
 }
+
+test "a later label packs nothing until the first is filled" with scenarios {
+  trip = """
+    chutes 2
+    [species]
+    Cod | H&G | 50%
+    Cod | round | 100%
+    [orders]
+    B | Humber | Cod | round | 2-4 kg | 2
+    A | Aveiro | Cod | H&G | 1-2 kg | 1 | 800 kg
+    [mix summer]
+    Cod | 1-5 kg | 80%
+    catch 10 t
+    """
+  expected = """
+    MIX summer, stage 1, setup 43A9F7
+
+    GRADER SETTINGS
+    Species      Whole weight    Chute  Catch  Packed for
+    Cod          0 to 1999 g         2  20.0%  (leftovers)
+    Cod          2000 to 3999 g      1  40.0%  A, B
+    Cod          4000 g and up       2  20.0%  (leftovers)
+    (any other)  0 g and up          2  20.0%  (leftovers)
+
+    ORDERS
+    Order  Priority  Product           Whole weight    Chutes  First  Later  Missed
+    A             1  Cod H&G 1-2 kg    2000 to 3999 g  1       40.0%     0%      0%
+    B             2  Cod round 2-4 kg  2000 to 3999 g  1          0%  40.0%      0%
+    Shares are of the expected catch. First: the order has first call on these fish. Later: it gets
+    them once the orders ahead of it on the chute are filled. Missed: in its band, but sent elsewhere.
+
+    Every order has a chute.
+
+
+    MIX summer, stage 2, setup 231EA7
+
+    GRADER SETTINGS
+    Species      Whole weight    Chute  Catch  Packed for
+    Cod          0 to 1999 g         2  20.0%  (leftovers)
+    Cod          2000 to 3999 g      1  40.0%  B
+    Cod          4000 g and up       2  20.0%  (leftovers)
+    (any other)  0 g and up          2  20.0%  (leftovers)
+
+    ORDERS
+    Order  Priority  Product           Whole weight    Chutes  First  Later  Missed
+    B             2  Cod round 2-4 kg  2000 to 3999 g  1       40.0%     0%      0%
+    Shares are of the expected catch. First: the order has first call on these fish. Later: it gets
+    them once the orders ahead of it on the chute are filled. Missed: in its band, but sent elsewhere.
+
+    Every order has a chute.
+
+
+    PLAN summer, catch 10000 kg
+
+    Stage  Setup   From kg  To kg  Filled
+        1  43A9F7        0   4000  A
+        2  231EA7     4000  10000  none
+
+    Order  Priority  Wanted kg  Packed kg  Short kg  First stage
+    A             1        800        800         0            1
+    B             2          -       2400         -            2
+
+    Leftovers: 6000 kg of whole fish
+
+    """
+  with_tool(() => {
+    write_file("trip", trip)
+    write_file("sheets/winter/stage-1/cards.txt", "old")
+    expect run_command("trip --out sheets")
+      == CommandResult { stdout: expected, stderr: old_sheets_in("sheets/winter") }
+  })
+}
+
+test "orders that are filled together end one stage, and the rest is leftovers" with scenarios {
+  trip = """
+    chutes 3
+    [species]
+    Cod | H&G | 50%
+    Haddock | H&G | 75%
+    [orders]
+    H | Humber | Haddock | H&G | 0,75+ kg | 2 | 3 t
+    C | Aveiro | Cod | H&G | 1+ kg | 1 | 4 t
+    [mix m]
+    catch 50 t
+    Cod | 2-6 kg | 60%
+    Haddock | 1-3 kg | 30%
+    """
+  expected = """
+    MIX m, stage 1, setup 9C8468
+
+    GRADER SETTINGS
+    Species      Whole weight   Chute  Catch  Packed for
+    Cod          0 to 1999 g        3     0%  (leftovers)
+    Cod          2000 g and up      1  60.0%  C
+    Haddock      0 to 999 g         3     0%  (leftovers)
+    Haddock      1000 g and up      2  30.0%  H
+    (any other)  0 g and up         3  10.0%  (leftovers)
+
+    ORDERS
+    Order  Priority  Product               Whole weight   Chutes  First  Later  Missed
+    C             1  Cod H&G 1+ kg         2000 g and up  1       60.0%     0%      0%
+    H             2  Haddock H&G 0.75+ kg  1000 g and up  2       30.0%     0%      0%
+    Shares are of the expected catch. First: the order has first call on these fish. Later: it gets
+    them once the orders ahead of it on the chute are filled. Missed: in its band, but sent elsewhere.
+
+    Every order has a chute.
+
+
+    PLAN m, catch 50000 kg
+
+    Stage  Setup   From kg  To kg  Filled
+        1  9C8468        0  13333  C, H
+
+    Order  Priority  Wanted kg  Packed kg  Short kg  First stage
+    C             1       4000       4000         0            1
+    H             2       3000       3000         0            1
+
+    Leftovers: 38000 kg of whole fish
+
+    """
+  expect_overview(trip, expected)
+}
+
+test "no stage follows once the catch is in, and an order that's nearly filled is short"
+    with scenarios {
+  trip = """
+    chutes 2
+    [species]
+    Cod | H&G | 60%
+    Saithe | H&G | 75%
+    [orders]
+    C | Aveiro | Cod | H&G | 1,2+ kg | 1 | 3 t
+    S | Klipp | Saithe | H&G | 1,5+ kg | 2 | 1 t
+    [mix exact]
+    catch 10 t
+    Cod | 2-6 kg | 50%
+    Saithe | 2-4 kg | 50%
+    [mix nearly]
+    catch 9999 kg
+    Cod | 2-6 kg | 50%
+    Saithe | 2-4 kg | 50%
+    """
+  expected = """
+    MIX exact, stage 1, setup A5E048
+
+    GRADER SETTINGS
+    Species      Whole weight   Chute  Catch  Packed for
+    Cod          0 to 1999 g        2     0%  (leftovers)
+    Cod          2000 g and up      1  50.0%  C
+    Saithe       0 g and up         2  50.0%  (leftovers)
+    (any other)  0 g and up         2     0%  (leftovers)
+
+    ORDERS
+    Order  Priority  Product             Whole weight   Chutes  First  Later  Missed
+    C             1  Cod H&G 1.2+ kg     2000 g and up  1       50.0%     0%      0%
+    S             2  Saithe H&G 1.5+ kg  2000 g and up  none       0%     0%   50.0%
+    Shares are of the expected catch. First: the order has first call on these fish. Later: it gets
+    them once the orders ahead of it on the chute are filled. Missed: in its band, but sent elsewhere.
+
+    UNSERVED ORDERS
+    S (priority 2): Saithe H&G 1.5+ kg for Klipp
+      Displaced by C (priority 1), which got the last free chute.
+
+
+    PLAN exact, catch 10000 kg
+
+    Stage  Setup   From kg  To kg  Filled
+        1  A5E048        0  10000  C
+
+    Order  Priority  Wanted kg  Packed kg  Short kg  First stage
+    C             1       3000       3000         0            1
+    S             2       1000          0      1000         none
+
+    Leftovers: 5000 kg of whole fish
+
+
+    MIX nearly, stage 1, setup A5E048
+
+    GRADER SETTINGS
+    Species      Whole weight   Chute  Catch  Packed for
+    Cod          0 to 1999 g        2     0%  (leftovers)
+    Cod          2000 g and up      1  50.0%  C
+    Saithe       0 g and up         2  50.0%  (leftovers)
+    (any other)  0 g and up         2     0%  (leftovers)
+
+    ORDERS
+    Order  Priority  Product             Whole weight   Chutes  First  Later  Missed
+    C             1  Cod H&G 1.2+ kg     2000 g and up  1       50.0%     0%      0%
+    S             2  Saithe H&G 1.5+ kg  2000 g and up  none       0%     0%   50.0%
+    Shares are of the expected catch. First: the order has first call on these fish. Later: it gets
+    them once the orders ahead of it on the chute are filled. Missed: in its band, but sent elsewhere.
+
+    UNSERVED ORDERS
+    S (priority 2): Saithe H&G 1.5+ kg for Klipp
+      Displaced by C (priority 1), which got the last free chute.
+
+
+    PLAN nearly, catch 9999 kg
+
+    Stage  Setup   From kg  To kg  Filled
+        1  A5E048        0   9999  none
+
+    Order  Priority  Wanted kg  Packed kg  Short kg  First stage
+    C             1       3000       2999         1            1
+    S             2       1000          0      1000         none
+
+    Leftovers: 4999 kg of whole fish
+
+    """
+  expect_overview(trip, expected)
+}
+
+test "without quantities, only a mix that has a catch is staged" with scenarios {
+  trip = """
+    chutes 3
+    [species]
+    Cod | H&G | 66,7%
+    [orders]
+    C | Aveiro | Cod | H&G | 1+ kg | 1
+    [mix plain]
+    Cod | 1-5 kg | 90%
+    [mix staged]
+    catch 7,5 t
+    Cod | 1-5 kg | 90%
+    """
+  expected = """
+    MIX plain, setup 371545
+
+    GRADER SETTINGS
+    Species      Whole weight   Chute  Catch  Packed for
+    Cod          0 to 1499 g        3  11.3%  (leftovers)
+    Cod          1500 g and up      1  78.8%  C
+    (any other)  0 g and up         3  10.0%  (leftovers)
+    Chute 2 is unused.
+
+    ORDERS
+    Order  Priority  Product        Whole weight   Chutes  First  Later  Missed
+    C             1  Cod H&G 1+ kg  1500 g and up  1       78.8%     0%      0%
+    Shares are of the expected catch. First: the order has first call on these fish. Later: it gets
+    them once the orders ahead of it on the chute are filled. Missed: in its band, but sent elsewhere.
+
+    Every order has a chute.
+
+
+    MIX staged, stage 1, setup 371545
+
+    GRADER SETTINGS
+    Species      Whole weight   Chute  Catch  Packed for
+    Cod          0 to 1499 g        3  11.3%  (leftovers)
+    Cod          1500 g and up      1  78.8%  C
+    (any other)  0 g and up         3  10.0%  (leftovers)
+    Chute 2 is unused.
+
+    ORDERS
+    Order  Priority  Product        Whole weight   Chutes  First  Later  Missed
+    C             1  Cod H&G 1+ kg  1500 g and up  1       78.8%     0%      0%
+    Shares are of the expected catch. First: the order has first call on these fish. Later: it gets
+    them once the orders ahead of it on the chute are filled. Missed: in its band, but sent elsewhere.
+
+    Every order has a chute.
+
+
+    PLAN staged, catch 7500 kg
+
+    Stage  Setup   From kg  To kg  Filled
+        1  371545        0   7500  none
+
+    Order  Priority  Wanted kg  Packed kg  Short kg  First stage
+    C             1          -       3939         -            1
+
+    Leftovers: 1593 kg of whole fish
+
+    """
+  expect_overview(trip, expected)
+}
+
+test "a missing catch, a second one or an unclear quantity is a mistake" with scenarios {
+  (trip, message) = each(
+    (
+      staged_trip + "\n[mix summer]\nCod | 1-4 kg | 50%",
+      "trip: the file lacks a catch like 'catch 400 t' under [mix summer], "
+        + "since orders have quantities",
+    ),
+    (staged_trip + "\ncatch 80 t", "trip:13: the catch of mix winter is given twice"),
+    (
+      staged_trip.replace("12000 kg", "12,000 kg"),
+      "trip:8: '12,000 kg' isn't a weight like 2.5 t or 800 kg "
+        + "(1 kg to 100000 t, with no decimals in kg and up to three in t)",
+    ),
+  )
+
+  with_tool(() => {
+    write_file("trip", trip)
+    expect run_command("trip") == CommandResult { exit_code: 1, stderr: "chutes: {message}\n" }
+  })
+}
