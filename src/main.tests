@@ -1061,3 +1061,55 @@ test "a missing catch, a second one or an unclear quantity is a mistake" with sc
     expect run_command("trip") == CommandResult { exit_code: 1, stderr: "chutes: {message}\n" }
   })
 }
+
+// Returns trips that have no stages, one and three. The buyer's name changes every setup code.
+fn trips_to_save(buyer: Str) -> List<Text> {
+  [
+    short_trip.replace("Vigo", buyer),
+    staged_trip.replace("Aveiro", buyer).replace("100 t", "50 t"),
+    staged_trip.replace("Aveiro", buyer).replace("Klipp", buyer),
+  ]
+}
+
+// A save that's cut short may leave a hidden draft, which isn't a sheet.
+fn sheets_in(folder: Str) -> List<(Text, Text?)> {
+  paths = paths_in(folder).filter(path => {
+    path == "plan.txt" or sheet_names.any(name => path.cut_last('/').1 == name or path == name)
+  })
+
+  paths.map(path => (path, read_file("{folder}/{path}")))
+}
+
+test "whatever fails, a folder never has sheets from two plans, or a plan that lacks a stage"
+    with scenarios {
+  set_time_limit(120s)
+  (before, after) = each((0, 2), (2, 0), (2, 1), (1, 2))
+  with_tool(() => {
+    write_file("earlier", trips_to_save("Lima")[before])
+    write_file("trip", trips_to_save("Riga")[after])
+    expect run_command("earlier -o out").exit_code == 0
+    expect run_command("trip -o fresh").exit_code == 0
+    (old_sheets, new_sheets) = (sheets_in("out/winter"), sheets_in("fresh/winter"))
+    expect not old_sheets.any(sheet => new_sheets.has(sheet))
+
+    var exit_code = 0
+    simulate(() => { exit_code = run_command("trip -o out").exit_code })
+
+    left = sheets_in("out/winter")
+    expect left.all(sheet => old_sheets.has(sheet)) or left.all(sheet => new_sheets.has(sheet))
+    if left.any(sheet => sheet.0 == "plan.txt") { expect left == old_sheets or left == new_sheets }
+    if exit_code == 0 { expect left == new_sheets }
+
+    expect run_command("trip -o out").exit_code == 0
+    expect sheets_in("out/winter") == new_sheets
+  })
+}
+
+test "two runs at once leave one plan, and only its stages" with scenarios {
+  set_time_limit(120s)
+  with_tool(() => {
+    write_file("trip", trips_to_save("Lima")[2])
+    write_file("other", trips_to_save("Riga")[1])
+    check_concurrent("trip -o out", "other -o out")
+  })
+}
