@@ -14,6 +14,8 @@ pub type Forecast { catches: List<Catch>, parts_per_hundredth: PartCount }
 pub fn nothing() -> Amount { Integer.from_int(0) }
 
 pub fn total(amounts: [Amount]) -> Amount {
+  claim result.value() == amounts.sum(amount => amount.value())
+
   var sum = nothing()
   for amount in amounts { sum = sum.add(amount) }
   sum

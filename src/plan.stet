@@ -27,6 +27,21 @@ fn shares_of(setup: Setup, tally: Tally) -> Shares {
 }
 
 pub fn Plan.new(trip: Trip, mix: Mix, catch_weight: Kilos) -> Plan {
+  claim result.mix == mix and result.tally.catch_weight == catch_weight
+  claim result.tally.accounts.map(account => account.order) == trip.ranked_orders()
+
+  // The stages are numbered from 1, and are for this grader, this mix and no orders but the trip's.
+  claim every index, stage in result.stages {
+    stage.setup.stage == index + 1
+      and stage.setup.mix == mix
+      and stage.setup.trip.chutes == trip.chutes
+      and stage.setup.trip.orders.all(order => trip.orders.has(order))
+  }
+
+  // The stages don't stop while there's both catch to come and an order to fill.
+  claim result.tally.is_catch_in()
+    or every account in result.tally.accounts { result.tally.is_filled(account) }
+
   var tally = Tally(trip.ranked_orders(), catch_weight), stages = List<Stage>()
   while not tally.is_catch_in() and not tally.open_orders().is_empty() {
     open = tally.open_orders()
