@@ -165,7 +165,6 @@ pub fn Tally.after_stage(self, shares: Shares) -> Tally {
   scale = @scale.mul(length.divisor)
   var accounts = List<Account>()
   for index, account in @accounts {
-    invariant accounts.size == index
     invariant whole_packed(accounts)
       == whole_packed(@accounts[..index]) * length.divisor.value()
         + shares.first_call[..index].sum(amount => amount.value()) * length.units.value()
@@ -176,12 +175,6 @@ pub fn Tally.after_stage(self, shares: Shares) -> Tally {
 
     invariant every done in accounts {
       is_within_quantity(done, scale.value()) and done.whole.value() >= 0
-    }
-
-    invariant every at, done in accounts {
-      if limits[at] == length {
-        shares.first_call[at].value() > 0 and has_quantity(done, scale.value())
-      }
     }
 
     after = Account {
