@@ -30,9 +30,17 @@ pub fn is_stage_folder(name: Str) -> Bool {
   not number.is_empty() and number[0] != '0' and number.bytes.all(byte => byte.is_digit())
 }
 
+spec fn is_for_a_sheet(place: Place, stage_folders: [Text]) -> Bool {
+  is_one_of_four = any kind in Kind.all { place.file_name == kind.file_name }
+  name = place.stage_folder else return is_one_of_four or place.file_name == "plan.txt"
+  is_one_of_four and stage_folders.has(name)
+}
+
 // Returns every place where a sheet could be, in a mix's folder that has these stage folders. The
 // plan comes first, so that it's gone before any of its stages are.
 pub fn all_places(stage_folders: [Text]) -> List<Place> {
+  claim every place: Place { result.has(place) == is_for_a_sheet(place, stage_folders) }
+
   var places: List<Place> = [plan_place()]
   for kind in Kind.all {
     places.push(Place { stage_folder: none, file_name: kind.file_name })
