@@ -1,7 +1,12 @@
 # Notes
 
 ## Open questions
-None.
+- Should rule 5 also hold for a whole trip? It holds within each stage, as the ticket says. But a
+  less urgent order can break a tie over which urgent order has first call, and so change what each
+  packs in the end. Take 4 chutes, a 10 t catch that's 90% fish of 0-9 kg, a 100% yield, and these
+  at priority 1: 2-4 kg (9 t), 0-3 kg (3 t), 3-6 kg (2 t), 2-4 kg (9 t) and 0-3 kg (1 t). The first
+  two pack 1333 and 2000 kg. With 2-6 kg and 4-7 kg (9 t each) at priority 2, they pack 1000 and
+  3000 kg. It's left so, since preventing it would change today's setups.
 
 ## Rules that must always hold
 1. Every whole-gram weight of every species goes to exactly one chute, counting the leftovers.

@@ -2,7 +2,8 @@
 
 `chutes` turns buyers' size grades, which are by trimmed weight, into settings for a grader that
 weighs fish whole and has only a few chutes. For each expected catch mix, it writes the settings, a
-card for each chute and the carton labels, and says which orders got no chute and why.
+card for each chute and the carton labels, and says which orders got no chute and why. Given the
+weight of the catch, it plans the trip in stages, with a new setup each time an order is filled.
 
     stet release -o out/chutes                     # builds it
     out/chutes examples/barents.txt                # prints the overview of each mix
@@ -15,11 +16,15 @@ card for each chute and the carton labels, and says which orders got no chute an
 | cards.txt | the freezer crew | a card for each chute in use, with its orders in the order to fill them |
 | labels.txt | the cartons | a label text for each order on each chute |
 
+A mix that's planned in stages has these four in `stage-1`, `stage-2` and so on, and its plan in
+`plan.txt`. Saving a mix first removes its old sheets, plan and stages. Other files stay.
+
 Every card, label and setting has a setup code, such as 4C02C2. If two codes differ, the sheets
 don't belong together.
 
 The sheets of a mix that's been renamed or dropped are left untouched. After a save, each other
-folder directly inside the output folder that holds any of the four gets a line on standard error:
+folder directly inside the output folder that holds any of the four, a plan or a stage's sheets gets
+a line on standard error:
 
     chutes: sheets/winter has sheets that this run didn't write
 
@@ -85,9 +90,54 @@ orders that got the last chute, which are those that would lose fish with one ch
 60 orders over 6 species take under 0.1 s for each mix. Overlapping orders for one species cost the
 most: with 12 chutes, 100 take about 3 s, and 200 about 30 s. More chutes or priorities take longer.
 
+## Planning in stages
+
+An order may have a seventh column, its quantity in trimmed weight. Without one it's never filled.
+A mix may have one `catch` line, anywhere in its section, with the whole weight that's expected. If
+any order has a quantity, every mix needs a catch.
+
+    [orders]
+    A-1 | Aveiro | Cod    | H&G | 1-2 kg  | 1 | 10 t
+    A-2 | Aveiro | Cod    | H&G | 2+ kg   | 1 | 24,5 t
+    S-3 | Klipp  | Saithe | H&G | 1,5+ kg | 2 | 12000 kg
+
+    [mix winter]
+    catch 100 t
+    Cod    | 1-6 kg | 70%
+    Saithe | 1-5 kg | 25%
+
+Both run from 1 kg to 100000 t, with no decimals in kg and three at most in t.
+
+A mix with a catch is planned in stages, and every quantity starts afresh in each mix. A stage's
+setup is chosen as above, as if the filled orders weren't listed. The catch comes in evenly, and
+each order packs its First share of it, times its yield. The stage ends the moment an order is
+filled or the catch is in, and none follows once the catch is in or every order is filled. Each
+stage gets an overview, and then comes the plan:
+
+    PLAN winter, catch 100000 kg
+
+    Stage  Setup   From kg   To kg  Filled
+        1  077330        0   71440  A-1
+        2  C6D9C7    71440   87427  A-2
+        3  02AED7    87427  100000  none
+
+    Order  Priority  Wanted kg  Packed kg  Short kg  First stage
+    A-1           1      10000      10000         0            1
+    A-2           1      24500      24500         0            1
+    S-3           2      12000       4016      7984            2
+
+    Leftovers: 42920 kg of whole fish
+
+From and To are the whole catch so far. The leftovers are all the fish that no order packs,
+including other species and the catch after the last stage. Kilograms are only rounded, downward, to
+print them, so Short is 0 only for a filled order.
+
+Each stage is a search of its own. If all are filled, 60 orders over 6 species take 0.3 s, 60 for
+one species about 10 s, and 300 over 10 species with 24 chutes two minutes or more.
+
 ## What's proved and what's tested
 
-Proved, for the setup that the sheets are written from:
+Proved, for each setup that sheets are written from, counting just the open orders in a stage:
 - A whole fish is in a converted range exactly when its trimmed weight, unrounded, is in the band.
 - Every whole-gram weight of every listed species, and of `(any other)`, has exactly one setting.
   That names a chute which the grader has, counting the leftovers.
@@ -106,14 +156,25 @@ Proved, for the setup that the sheets are written from:
   chute is unused.
 - The part of a catch line that falls in a range is worked out exactly, with no rounding.
 
+Proved, for the count that a plan is written from:
+- No order packs more than its quantity. Rounded down, it has its quantity only if it's filled.
+- Before rounding, the whole weight behind what's packed, plus the leftovers, is exactly the catch,
+  and none of these is negative.
+- In a stage, each order gets exactly its share of the fish that come in. That this is its First
+  share in the stage's setup is only tested.
+- A stage lasts until an order is filled or the catch is in. The stages don't stop until the catch
+  is in or every order is filled.
+
 Proved, for reading a line of the file:
 - A line that begins with # adds nothing to the trip, and is refused unless it's a comment. Leaving
   out the spaces and invisible characters to see how it begins is only tested.
 
 Proved, for saving:
-- Files are only removed or written by their sheet's name, in the folder of one of this run's mixes.
-  Looking for old sheets only reads.
-- No sheet is written until all the mix's old sheets have been removed.
+- Files are only removed or written by their sheet's name, in the folder of one of this run's mixes
+  or its stage folders. A stage folder is only removed if it's empty. Looking for old sheets only
+  reads.
+- No sheet is written until all the mix's old sheets have been removed. Finding its stage folders
+  is only tested.
 - No sheet is removed or written until it has been found not to be the foreman's own file.
 
 The setup's proofs start from the trip as it was read, and end before it's put into words. They hold
@@ -124,6 +185,7 @@ Checked on every run, which stops before it saves anything if a check fails:
 - Each chute in use has a label, and no two chutes overlap.
 - Each unserved order has something that displaced it.
 - Each catch line's share divides evenly over its grams.
+- In each stage, the orders' First shares and what's sent to the leftovers add up to the catch.
 
 Only tested:
 - The setup is the best by aims 1 to 4, which is compared with trying every setup on small trips.
@@ -132,7 +194,10 @@ Only tested:
 - The second plan, which finds who got the last chute, is the one for exactly one chute fewer.
 - The sheets say what the setup does, including which order is named for a displacing chute. All
   four are read back and compared with each other and with the orders, on generated trips.
+- Each stage has the setup for just the open orders, and none follows once the plan is done. Whole
+  plans are compared with a slow, exact model, and the printed form with worked examples.
 - The rest of reading the file, adding up the expected shares, and that the setup code changes with
   the setup. Two setups have the same code by chance about once in 17 million.
-- A failing disk, a crash or a second run never leaves sheets of two setups in one mix's folder.
+- A failing disk, a crash or a second run never leaves sheets of two runs in one mix's folder, or
+  a plan without all its stages.
 - Just the right folders are warned about, so none whose sheets this run changed.
