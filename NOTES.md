@@ -1,12 +1,13 @@
 # Notes
 
 ## Open questions
-- Should rule 5 also hold for a whole trip? It holds within each stage, as the ticket says. But a
-  less urgent order can break a tie over which urgent order has first call, and so change what each
-  packs in the end. Take 4 chutes, a 10 t catch that's 90% fish of 0-9 kg, a 100% yield, and these
-  at priority 1: 2-4 kg (9 t), 0-3 kg (3 t), 3-6 kg (2 t), 2-4 kg (9 t) and 0-3 kg (1 t). The first
-  two pack 1333 and 2000 kg. With 2-6 kg and 4-7 kg (9 t each) at priority 2, they pack 1000 and
-  3000 kg. It's left so, since preventing it would change today's setups.
+- "Move each converted limit as little as you can" is read as "without breaking rule 2". So a limit
+  only moves into its band, even where the nearest multiple is outside. With `step 50 g`, 1010 to
+  1989 g is set as 1050 to 1949 g, since 1000 to 1999 g would mislabel fish at both ends. Is that
+  what was meant?
+- What should become of an order whose band holds no whole step, such as 1010 to 1089 g with
+  `step 50 g`? No chute can carry its label, by rule 2. For now the trip is still planned, and the
+  order is named as unserved, displaced by the step. It could be a mistake in the file instead.
 
 ## Rules that must always hold
 1. Every whole-gram weight of every species goes to exactly one chute, counting the leftovers.
@@ -24,8 +25,12 @@
     leftovers, is exactly the catch.
 11. A mix's folder never holds sheets from two different runs' plans.
 12. The foreman's own file is never replaced or removed.
+13. Every limit in the settings and on the cards can be keyed in as it stands: a range begins on a
+    multiple of the grader's step, and ends one gram before a multiple unless it's open-ended.
+14. `step 1 g` prints and saves just what no step does.
 
 In a mix that's planned in stages, rules 1 to 6 hold within each stage, for the orders still open.
+Rule 5 needn't hold over a whole trip.
 
 ## Other rules
 - One chute may serve several orders. It carries the label of every order whose grade contains its
@@ -38,6 +43,11 @@ In a mix that's planned in stages, rules 1 to 6 hold within each stage, for the 
   are short, an urgent order gives up weights that aren't expected if that serves another order.
 - The grader is assumed to know the species, and all species share one set of chutes. A chute other
   than the leftovers takes one unbroken range of one species.
+- An order whose band holds no whole step is displaced by the step alone, since no other order and
+  no extra chute makes a difference to it. In a plan it stays open, and packs nothing.
+- Any other unserved order is displaced by each chute that takes a fish in its exact band, even one
+  that the step would have kept from it.
+- A step is only read above the first section. Under [species], `step 10 g` is a species' name.
 - A yield is the weight of the piece that's graded, as a share of the whole fish. For fillets that
   are graded singly, list the yield of one fillet.
 - Listed weights are whole grams, in g or kg, up to 1000 kg. Percentages have up to two decimals.
