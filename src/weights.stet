@@ -12,8 +12,12 @@ pub type Percent = Int where 1 <= it <= hundred_percent
 // An order's quantity or a mix's catch, from 1 kg to 100000 t.
 pub type Kilos = Int where 1 <= it <= 100_000_000
 
-// The heaviest listed weight at the lowest yield gives the heaviest edge of a range.
-pub type Grams = Int where 0 <= it <= max_listed_grams * hundred_percent
+// A grader takes only limits that are multiples of its step, in grams.
+pub const max_step = 1000
+pub type Step = Int where 1 <= it <= max_step
+
+// No edge of a range is above the heaviest listed weight at the lowest yield, moved up to a step.
+pub type Grams = Int where 0 <= it <= max_listed_grams * hundred_percent + max_step
 
 // `places` is how many decimals of the unit make a gram.
 pub table Unit | places: Int {
@@ -53,6 +57,15 @@ pub fn Band.to_whole(self, yield: Percent) -> Range {
   low = lightest_whole(@low, yield)
   end = @end else return Range { low, end: none }
   Range { low, end: lightest_whole(end, yield) }
+}
+
+// Returns the widest range inside this one that the grader can be set to, if there is any. A limit
+// never moves outward, however near a multiple is, since that would let in fish of the wrong grade.
+pub fn Range.narrowed_to(self, step: Step) -> Range? {
+  low = @low.round_up(step)
+  exact_end = @end else return Range { low, end: none }
+  end = exact_end - exact_end % step
+  if low < end { Range { low, end } } else { none }
 }
 
 pub fn Range.contains(self, other: Range) -> Bool {

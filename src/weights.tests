@@ -20,6 +20,22 @@ test "neighboring bands stay neighbors" (yield: Percent) {
   expect band(1000, 2000).to_whole(yield).end == band(2000, 4000).to_whole(yield).low
 }
 
+test "a limit moves inward to the next step, even if the one outside is nearer" {
+  expect range(676, 1622).narrowed_to(10) == range(680, 1620)
+  expect range(1010, 1990).narrowed_to(50) == range(1050, 1950)
+  expect range(1001, none).narrowed_to(1000) == range(2000, none)
+  expect range(0, 1000).narrowed_to(each(1, 10, 1000)) == range(0, 1000)
+}
+
+test "a range that holds no whole step can't be set, even if it's wider than a step" {
+  expect each(range(1010, 1020), range(1000, 1049), range(1001, 1099)).narrowed_to(50) is none
+  expect range(1001, 1100).narrowed_to(50) == range(1050, 1100)
+}
+
+test "the heaviest limit can move up to a step" {
+  expect band(1_000_000, none).to_whole(1).narrowed_to(999) == range(10_000_000_989, none)
+}
+
 test "ranges that only touch don't overlap" {
   expect not range(1, 3).overlaps(range(3, none))
   expect range(1, 4).overlaps(range(3, none))
