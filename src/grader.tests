@@ -1,5 +1,5 @@
 import ./notation
-import ./samples { SmallTrip, heaviest_edge, trip_with }
+import ./samples { SmallTrip, heaviest_edge, small_steps, trip_with }
 
 fn best_grader(trip: Trip) -> Grader {
   Grader(trip, search.best_spans(trip, trip.mixes[0], trip.chutes - 1))
@@ -32,7 +32,7 @@ test "a chute carries every label that fits, by priority and then as listed" {
 test "each fish goes to the chute whose card lists it, or else to the leftovers" (
   small: SmallTrip,
 ) {
-  grader = best_grader(small.trip())
+  grader = best_grader(small.trip(each(small_steps)))
   for species in ["cod", "ling"] {
     for grams in 0..=heaviest_edge {
       fish = Range { low: grams, end: grams + 1 }
@@ -49,15 +49,19 @@ test "each fish goes to the chute whose card lists it, or else to the leftovers"
   }
 }
 
-test "with enough chutes, every order may pack every fish in its band" (small: SmallTrip) {
-  trip = Trip { ..small.trip(), chutes: 30 }
+test "with enough chutes, every order may pack each step that's all in its band" (
+  small: SmallTrip,
+) {
+  trip = Trip { ..small.trip(each(small_steps)), chutes: 30 }
   grader = best_grader(trip)
   for order in trip.orders {
     for grams in 0..=heaviest_edge {
       fish = Range { low: grams, end: grams + 1 }
       is_offered =
         grader.chutes.any(chute => chute.labels.has(order) and chute.range.contains(fish))
-      expect is_offered == samples.accepts(order, order.species, grams)
+      first = grams - grams % trip.step
+      ends = [first, first + trip.step - 1]
+      expect is_offered == ends.all(weight => samples.accepts(order, order.species, weight))
     }
   }
 }

@@ -2,7 +2,7 @@
 import random
 import ./trip { Catch, Mix, Order, Trip }
 import ./trip_file
-import ./weights { Band }
+import ./weights { Band, Step }
 
 // Both species yield 100% as "round". The catch is 60% cod and 30% ling, from 0 to 6 kg.
 pub fn trip_with(chutes: Int, orders: [Str]) -> Trip {
@@ -24,6 +24,9 @@ pub fn trip_with(chutes: Int, orders: [Str]) -> Trip {
 // band or catch has an edge above this weight.
 pub const heaviest_edge = 10
 
+// The steps to try on them. These keep the edges within that weight, and some bands hold no step.
+pub const small_steps: List<Step> = [1, 2, 3]
+
 type Low = Int where 0 <= it <= 4
 type Width = Int where 1 <= it <= 4
 type Level = Int where 1 <= it <= 3
@@ -39,7 +42,7 @@ fn species(is_ling: Bool) -> Text {
   if is_ling { "ling" } else { "cod" }
 }
 
-pub fn SmallTrip.trip(self) -> Trip {
+pub fn SmallTrip.trip(self, step: Step = 1) -> Trip {
   var orders = List<Order>()
   for index, order in @orders {
     orders.push(Order {
@@ -60,11 +63,17 @@ pub fn SmallTrip.trip(self) -> Trip {
     share: part.tens * 1000,
   })
 
-  Trip { chutes: @chutes, species: ["cod", "ling"], orders, mixes: [Mix { name: "test", catches }] }
+  Trip {
+    chutes: @chutes,
+    step,
+    species: ["cod", "ling"],
+    orders,
+    mixes: [Mix { name: "test", catches }],
+  }
 }
 
 // Returns a small trip whose orders are mostly for the same fish, with too few chutes for them.
-pub fn crowded_trip(seed: u64) -> Trip {
+pub fn crowded_trip(seed: u64, step: Step = 1) -> Trip {
   var rng = random.new(seed)
   orders = List.filled_by(4 + rng.below(4), _ => SmallOrder {
     is_ling: rng.below(5) == 0,
@@ -85,7 +94,7 @@ pub fn crowded_trip(seed: u64) -> Trip {
     chutes: 2 + rng.below(3),
     orders,
     catches: [catches[0], catches[1], catches[2]],
-  }.trip()
+  }.trip(step)
 }
 
 // Whether the buyer would accept this whole fish, worked out without the program's conversion.

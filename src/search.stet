@@ -1,8 +1,9 @@
 // Chooses which ranges get a chute.
 //
-// Each species is cut into pieces at the edges of its orders' ranges. A chute takes one piece, or a
-// run of pieces that some order's grade contains. The search walks through the pieces and keeps the
-// best draft for each state that could matter later, so its answer is the best there is.
+// Each species is cut into pieces at the edges of its orders' ranges, once those are narrowed to
+// the grader's steps. A chute takes one piece, or a run of pieces that some order's grade contains.
+// The search walks through the pieces and keeps the best draft for each state that could matter
+// later, so its answer is the best there is.
 import big { Integer }
 import ./forecast { Amount, Forecast }
 import ./trip { Mix, Priority, Trip }
@@ -233,8 +234,13 @@ pub fn best_spans(trip: Trip, mix: Mix, chutes: Int) -> List<Span> {
   require chutes >= 0
   claim result.size <= chutes
 
-  ranked = trip.ranked_orders()
-  wanted = ranked.map(order => Span { species: order.species, range: order.whole_range() })
+  // An order that the grader can't be set for takes no part.
+  ranked = trip.ranked_orders().filter(order => order.settable_range(trip.step) is not none)
+  wanted = ranked.map(order => Span {
+    species: order.species,
+    range: order.settable_range(trip.step) else panic("the others were left out"),
+  })
+
   pieces = cut_into_pieces(trip.species, wanted, Forecast(mix))
   ranking =
     Ranking(ranked.map(order => order.priority), forecast.total(pieces.map(piece => piece.amount)))

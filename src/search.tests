@@ -1,9 +1,10 @@
 import ./notation
-import ./samples { SmallTrip, accepts, crowded_trip, heaviest_edge, trip_with }
+import ./samples { SmallTrip, accepts, crowded_trip, heaviest_edge, small_steps, trip_with }
 import ./trip_file
+import ./weights { Step }
 
-fn chosen(chutes: Int, orders: [Str]) -> Text {
-  trip = trip_with(10, orders)
+fn chosen(chutes: Int, orders: [Str], step: Step = 1) -> Text {
+  trip = Trip { ..trip_with(10, orders), step }
   spans = best_spans(trip, trip.mixes[0], chutes)
   spans.map(span => "{span.species} {notation.range_text(span.range)}").join(", ")
 }
@@ -42,12 +43,37 @@ test "a tie goes to the order that's listed first" {
   expect chosen(1, [heavy, light]) == "cod 3000 to 3999 g"
 }
 
+test "the ranges are chosen as the grader can be set, and not rounded afterward" {
+  // A has more fish than B until its limits are moved.
+  orders = ["A | x | cod | round | 1010-1290 g | 1", "B | x | cod | round | 2000-2200 g | 1"]
+  expect chosen(1, orders) == "cod 1010 to 1289 g"
+  expect chosen(1, orders, step: 100) == "cod 2000 to 2199 g"
+}
+
+test "the step between two neighboring grades only gets a chute under a broader one" {
+  (light, heavy) = ("A | x | cod | round | 1000-2010 g | 1", "B | x | cod | round | 2010+ g | 1")
+  expect chosen(9, [light, heavy], step: 50) == "cod 1000 to 1999 g, cod 2050 g and up"
+  expect chosen(9, [light, heavy, "C | x | cod | round | 1+ kg | 2"], step: 50)
+    == "cod 1000 to 1999 g, cod 2000 to 2049 g, cod 2050 g and up"
+}
+
+test "a band that holds no whole step gets no chute, and cuts no other" {
+  narrow = "A | x | cod | round | 1010-1090 g | 1"
+  expect chosen(9, [narrow], step: 50) == ""
+  expect chosen(9, [narrow, "B | x | cod | round | 1-2 kg | 2"], step: 50) == "cod 1000 to 1999 g"
+}
+
 // The model follows README.md's "How chutes are given out", one gram at a time. It tries every
-// range, and not only those that end at a band's edge.
+// range that the grader can be set to, and not only those that end near a band's edge.
 type ModelChute { species: Text, first: Int, last: Int }
 
 fn ModelChute.suits(self, order: trip.Order) -> Bool {
   accepts(order, @species, @first) and accepts(order, @species, @last)
+}
+
+// A chute that reaches the heaviest edge stands for one that's open-ended.
+fn ModelChute.can_be_set(self, step: Int) -> Bool {
+  @first % step == 0 and (@last == heaviest_edge or (@last + 1) % step == 0)
 }
 
 fn ModelChute.fish(self, mix: Mix) -> Int {
@@ -103,7 +129,9 @@ fn expect_no_better_setup(trip: Trip) {
     for first in 0..=heaviest_edge {
       for last in first..=heaviest_edge {
         chute = ModelChute { species, first, last }
-        if trip.orders.any(order => chute.suits(order)) { candidates.push(chute) }
+        if chute.can_be_set(trip.step) and trip.orders.any(order => chute.suits(order)) {
+          candidates.push(chute)
+        }
       }
     }
   }
@@ -114,17 +142,18 @@ fn expect_no_better_setup(trip: Trip) {
     last: (span.range.end else heaviest_edge + 1) - 1,
   })
 
+  expect found.all(chute => candidates.has(chute))
   expect model_score(trip, found) == model_best(trip, [], candidates)
 }
 
 test "no setup at all does better" (small: SmallTrip) {
   set_time_limit(120s)
-  expect_no_better_setup(small.trip())
+  for step in small_steps { expect_no_better_setup(small.trip(step)) }
 }
 
 test "no setup at all does better when orders crowd each other" (seed: u64) {
   set_time_limit(120s)
-  expect_no_better_setup(crowded_trip(seed))
+  for step in small_steps { expect_no_better_setup(crowded_trip(seed, step)) }
 }
 
 test "a spare chute isn't used for a cut that helps nobody" {

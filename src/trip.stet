@@ -1,6 +1,6 @@
 // What the foreman lists for a trip: the grader, the species, the orders and the expected catches.
 import ./notation
-import ./weights { Band, Kilos, ListedGrams, Percent, Range }
+import ./weights { Band, Kilos, ListedGrams, Percent, Range, Step }
 
 // Stands on the sheets for the species that the foreman didn't list.
 pub const other_species = "(any other)"
@@ -30,7 +30,13 @@ pub data Catch { species: Text, low: ListedGrams, end: ListedGrams, share: Perce
 pub data Mix { name: Text, catches: List<Catch>, weight: Kilos? = none }
 
 // Orders and catches spell each species exactly as `species` does.
-pub data Trip { chutes: ChuteCount, species: List<Text>, orders: List<Order>, mixes: List<Mix> }
+pub data Trip {
+  chutes: ChuteCount,
+  step: Step = 1,
+  species: List<Text>,
+  orders: List<Order>,
+  mixes: List<Mix>,
+}
   where are_distinct(species)
     and not species.has(other_species)
     and orders.all(order => species.has(order.species))
@@ -40,6 +46,9 @@ fn are_distinct(names: [Text]) -> Bool {
 }
 
 pub fn Order.whole_range(self) -> Range { @band.to_whole(@yield) }
+
+// Returns the widest range that the grader can be set to for this order, if there is any.
+pub fn Order.settable_range(self, step: Step) -> Range? { @whole_range().narrowed_to(step) }
 
 pub fn Order.product(self) -> Text { "{@species} {@trim} {notation.band_text(@band)}" }
 

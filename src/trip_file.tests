@@ -163,7 +163,7 @@ fn Order.keyed(self) -> Order {
 fn keyed_trip(text: Str) -> Trip? {
   trip = read(text) catch _ { return none }
   Trip {
-    chutes: trip.chutes,
+    ..trip,
     species: trip.species.map(name => name_key(name)),
     orders: trip.orders.map(order => order.keyed()),
     mixes: trip.mixes.map(mix => Mix {
