@@ -76,6 +76,11 @@ fn with_priority(order: Order) -> Text { "{order.name} (priority {order.priority
 fn explanation(setup: Setup, unserved: Unserved) -> Text {
   order = unserved.order
   var text = "{with_priority(order)}: {order.product()} for {order.buyer}\n"
+  if unserved.is_too_narrow {
+    text += "  Displaced by the grader's step of {setup.trip.step} g: no range that it can be set to "
+      + "fits in {range_text(order.whole_range())}.\n"
+  }
+
   for chute in unserved.rivals {
     rival = chute.labels[0]
     text += "  Displaced by {with_priority(rival)}, whose grade {band_text(rival.band)} "

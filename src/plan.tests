@@ -2,7 +2,7 @@
 // weight as a fraction of its own.
 import big { Integer }
 import random
-import ./samples { SmallTrip, crowded_trip, trip_with }
+import ./samples { SmallTrip, crowded_trip, small_steps, trip_with }
 import ./weights { Range }
 
 // It's in its lowest terms, so == compares values.
@@ -141,7 +141,7 @@ test "a plan is the model's, for any quantities" (
   quantities: [Kilos?; 7],
   catch_kg: Kilos,
 ) {
-  expect_as_modeled(small.trip(), quantities, catch_kg)
+  expect_as_modeled(small.trip(each(small_steps)), quantities, catch_kg)
 }
 
 // Generated quantities are seldom filled in the course of the catch. Most of these are, and they're
@@ -150,7 +150,7 @@ test "a plan of many stages is the model's" (seed: u64) {
   var rng = random.new(seed)
   quantities: List<Kilos?> =
     List.filled_by(7, _ => if rng.below(8) == 0 { none } else { Kilos.of(6 + 6 * rng.below(4)) })
-  expect_as_modeled(crowded_trip(seed), quantities, 100 + 100 * rng.below(20))
+  expect_as_modeled(crowded_trip(seed, each(small_steps)), quantities, 100 + 100 * rng.below(20))
 }
 
 test "the extreme quantities are planned exactly, and an order that packs a trace has begun" {

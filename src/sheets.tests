@@ -1,4 +1,4 @@
-import ./samples { SmallTrip, accepts, heaviest_edge, trip_with }
+import ./samples { SmallTrip, accepts, heaviest_edge, small_steps, trip_with }
 
 // Returns a sheet with XXXXXX in place of the setup's code.
 fn sample(sheet: fn(Setup) -> Text) -> Text {
@@ -60,7 +60,7 @@ test "each order on each chute has a label" {
 fn number(cell: Str) -> Int { cell.to_int() else panic("the cell is a number") }
 
 test "a fish that follows the written settings gets only true labels" (small: SmallTrip) {
-  trip = small.trip()
+  trip = small.trip(each(small_steps))
   setup = Setup(trip, trip.mixes[0])
   rows = csv.rows(settings_csv(setup), ',')
   label_texts = labels(setup)

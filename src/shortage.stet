@@ -6,7 +6,13 @@ import ./weights { Range, is_in }
 
 // `rivals` are the chutes that take some of the order's fish, in a range that its grade doesn't
 // contain. `last_served` are the orders that would lose fish if a chute were freed for this one.
-pub data Unserved { order: Order, rivals: List<Chute>, last_served: List<Order> }
+// Neither is to blame if its band is too narrow to hold one of the grader's steps.
+pub data Unserved {
+  order: Order,
+  is_too_narrow: Bool,
+  rivals: List<Chute>,
+  last_served: List<Order>,
+}
 
 // Whether the chute takes a fish that the buyer would accept.
 pub spec fn competes_with(chute: Chute, order: Order) -> Bool {
@@ -100,13 +106,27 @@ pub fn find_unserved(trip: Trip, mix: Mix, grader: Grader) -> List<Unserved> {
   }
 
   claim every unserved in result { trip.orders.has(unserved.order) }
-  claim every unserved in result { unserved.rivals.size + unserved.last_served.size > 0 }
   claim every unserved in result {
-    unserved.rivals == grader.chutes.filter(chute => competes_with(chute, unserved.order))
+    unserved.is_too_narrow == (unserved.rivals.size + unserved.last_served.size == 0)
   }
 
   claim every unserved in result {
-    are_last_served(unserved.last_served, trip, grader, plan_without_last_chute(trip, mix, grader))
+    unserved.is_too_narrow == (unserved.order.settable_range(trip.step) is none)
+  }
+
+  claim every unserved in result {
+    unserved.is_too_narrow
+      or unserved.rivals == grader.chutes.filter(chute => competes_with(chute, unserved.order))
+  }
+
+  claim every unserved in result {
+    unserved.is_too_narrow
+      or are_last_served(
+        unserved.last_served,
+        trip,
+        grader,
+        plan_without_last_chute(trip, mix, grader),
+      )
   }
 
   orders = trip.ranked_orders().filter(order => chutes_for(grader, order).is_empty())
@@ -117,12 +137,17 @@ pub fn find_unserved(trip: Trip, mix: Mix, grader: Grader) -> List<Unserved> {
   for at, order in orders {
     invariant found.size == at and every i in 0..at { found[i].order == orders[i] }
 
+    if order.settable_range(trip.step) is none {
+      found.push(Unserved { order, is_too_narrow: true, rivals: [], last_served: [] })
+      continue
+    }
+
     rivals = find_rivals(grader, order)
     if rivals.is_empty() and last_served.is_empty() {
       panic("the search left an order unserved that a spare chute could serve")
     }
 
-    found.push(Unserved { order, rivals, last_served })
+    found.push(Unserved { order, is_too_narrow: false, rivals, last_served })
   }
 
   found

@@ -1,5 +1,6 @@
 import ./forecast { Forecast }
-import ./samples { SmallTrip, heaviest_edge, trip_with }
+import ./samples { SmallTrip, heaviest_edge, small_steps, trip_with }
+import ./weights { Step }
 
 fn best_grader(trip: Trip) -> Grader {
   Grader(trip, search.best_spans(trip, trip.mixes[0], trip.chutes - 1))
@@ -10,11 +11,12 @@ fn unserved_in(trip: Trip) -> List<Unserved> {
 }
 
 // Returns a line for each unserved order, with its rival chutes and who got the last chute.
-fn explained(chutes: Int, orders: [Str]) -> List<Text> {
-  unserved_in(trip_with(chutes, orders)).map(unserved => {
+fn explained(chutes: Int, orders: [Str], step: Step = 1) -> List<Text> {
+  unserved_in(Trip { ..trip_with(chutes, orders), step }).map(unserved => {
     rivals = unserved.rivals.map(chute => "{chute.number}").join(" ")
     last = unserved.last_served.map(order => order.name).join(" ")
-    "{unserved.order.name}: rivals ({rivals}), last ({last})"
+    narrow = if unserved.is_too_narrow { ", too narrow" } else { "" }
+    "{unserved.order.name}: rivals ({rivals}), last ({last}){narrow}"
   })
 }
 
@@ -43,9 +45,21 @@ test "a chute that was cut off for an order counts as that order's" {
   expect explained(3, orders) == ["C: rivals (), last (B)"]
 }
 
+test "no other order is blamed for a band that holds no whole step, however many chutes there are" {
+  orders = ["A | x | cod | round | 1010-1090 g | 1", "B | x | cod | round | 1-2 kg | 2"]
+  expect explained(each(2, 9), orders, step: 50) == ["A: rivals (), last (), too narrow"]
+  expect explained(each(2, 9), orders[..1], step: 50) == ["A: rivals (), last (), too narrow"]
+}
+
+test "a chute displaces an order if it takes any fish of its exact band" {
+  orders = ["A | x | cod | round | 2-4 kg | 1", "B | x | cod | round | 1000-2010 g | 2"]
+  expect explained(2, orders, step: 50) == ["B: rivals (1), last (A)"]
+}
+
 test "whatever is blamed really has a chute" (small: SmallTrip) {
-  grader = best_grader(small.trip())
-  for unserved in unserved_in(small.trip()) {
+  trip = small.trip(each(small_steps))
+  grader = best_grader(trip)
+  for unserved in unserved_in(trip) {
     expect unserved.last_served.all(order => not chutes_for(grader, order).is_empty())
     expect unserved.rivals.all(chute => not chute.labels.has(unserved.order))
   }
@@ -54,11 +68,12 @@ test "whatever is blamed really has a chute" (small: SmallTrip) {
 test "an expected order isn't left for the leftovers while a less urgent one has first call" (
   small: SmallTrip,
 ) {
-  trip = small.trip()
+  trip = small.trip(each(small_steps))
   for unserved in unserved_in(trip) {
     order = unserved.order
+    range = order.settable_range(trip.step) else continue
     if unserved.rivals.is_empty()
-        and Forecast(trip.mixes[0]).amount(order.species, order.whole_range()).sign() > 0 {
+        and Forecast(trip.mixes[0]).amount(order.species, range).sign() > 0 {
       expect best_grader(trip).chutes.all(chute => chute.labels[0].priority <= order.priority)
     }
   }
@@ -79,7 +94,7 @@ fn weights_for(order: Order, grader: Grader) -> List<Int> {
 test "the last chute went to the orders that lose fish on a grader with one fewer" (
   small: SmallTrip,
 ) {
-  trip = small.trip()
+  trip = small.trip(each(small_steps))
   grader = best_grader(trip)
   smaller = if trip.chutes == 2 {
     Grader(trip, [])
@@ -91,5 +106,7 @@ test "the last chute went to the orders that lose fish on a grader with one fewe
     weights_for(order, grader).any(grams => not weights_for(order, smaller).has(grams))
   })
 
-  for unserved in unserved_in(trip) { expect unserved.last_served == losers }
+  for unserved in unserved_in(trip) {
+    expect unserved.last_served == if unserved.is_too_narrow { [] } else { losers }
+  }
 }
