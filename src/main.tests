@@ -1113,3 +1113,168 @@ test "two runs at once leave one plan, and only its stages" with scenarios {
     check_concurrent("trip -o out", "other -o out")
   })
 }
+
+test "the settings are in the grader's steps, and the orders keep their exact bands"
+    with scenarios {
+  trip = """
+    chutes 4
+    step 10 g
+    [species]
+    Saithe | H&G | 74%
+    [orders]
+    S-1 | Klipp | Saithe | H&G | 0,5-1,2 kg | 1
+    S-2 | Klipp | Saithe | H&G | 2,3+ kg    | 1
+    [mix bank]
+    Saithe | 0,5-4,5 kg | 100%
+    """
+  expected = """
+    MIX bank, setup FC1113
+
+    GRADER SETTINGS
+    Species      Whole weight    Chute  Catch  Packed for
+    Saithe       0 to 679 g          4   4.5%  (leftovers)
+    Saithe       680 to 1619 g       1  23.5%  S-1
+    Saithe       1620 to 3109 g      4  37.3%  (leftovers)
+    Saithe       3110 g and up       2  34.8%  S-2
+    (any other)  0 g and up          4     0%  (leftovers)
+    Chute 3 is unused.
+
+    ORDERS
+    Order  Priority  Product                Whole weight   Chutes  First  Later  Missed
+    S-1           1  Saithe H&G 0.5-1.2 kg  676 to 1621 g  1       23.5%     0%    0.2%
+    S-2           1  Saithe H&G 2.3+ kg     3109 g and up  2       34.8%     0%   <0.1%
+    Shares are of the expected catch. First: the order has first call on these fish. Later: it gets
+    them once the orders ahead of it on the chute are filled. Missed: in its band, but sent elsewhere.
+
+    Every order has a chute.
+
+    """
+  expect_overview(trip, expected)
+}
+
+test "a displacing chute is named with its range as set" with scenarios {
+  trip = """
+    step 50 g
+    chutes 3
+    [species]
+    Cod     | J-cut | 60%
+    Haddock | H&G   | 71,4%
+    [orders]
+    A-1 | Aveiro  | Cod     | J-cut | 0,8-2,5 kg | 1
+    B-2 | Humber  | Cod     | J-cut | 2-2,5 kg   | 3
+    H-3 | Grimsby | Haddock | H&G   | 0-800 g    | 2
+    [mix winter]
+    Cod     | 1-5 kg       | 70%
+    Haddock | 625-1625 g   | 25%
+    """
+  expected = """
+    MIX winter, setup B9575A
+
+    GRADER SETTINGS
+    Species      Whole weight    Chute  Catch  Packed for
+    Cod          0 to 1349 g         3   6.1%  (leftovers)
+    Cod          1350 to 4149 g      1  49.0%  A-1
+    Cod          4150 g and up       3  14.9%  (leftovers)
+    Haddock      0 to 1099 g         2  11.9%  H-3
+    Haddock      1100 g and up       3  13.1%  (leftovers)
+    (any other)  0 g and up          3   5.0%  (leftovers)
+
+    ORDERS
+    Order  Priority  Product               Whole weight    Chutes  First  Later  Missed
+    A-1           1  Cod J-cut 0.8-2.5 kg  1334 to 4166 g  1       49.0%     0%    0.6%
+    H-3           2  Haddock H&G 0-800 g   0 to 1120 g     2       11.9%     0%    0.5%
+    B-2           3  Cod J-cut 2-2.5 kg    3334 to 4166 g  none       0%     0%   14.6%
+    Shares are of the expected catch. First: the order has first call on these fish. Later: it gets
+    them once the orders ahead of it on the chute are filled. Missed: in its band, but sent elsewhere.
+
+    UNSERVED ORDERS
+    B-2 (priority 3): Cod J-cut 2-2.5 kg for Humber
+      Displaced by A-1 (priority 1), whose grade 0.8-2.5 kg takes 1350 to 4149 g on chute 1.
+      Displaced by H-3 (priority 2), which got the last free chute.
+
+    """
+  expect_overview(trip, expected)
+}
+
+test "a step of 1 g moves nothing" with scenarios {
+  trip = """
+    chutes 3
+    step 1 g
+    [species]
+    Cod | H&G | 66,7%
+    [orders]
+    A-1 | Aveiro | Cod | H&G | 1-2,5 kg | 1
+    A-2 | Aveiro | Cod | H&G | 2,5+ kg  | 1
+    [mix winter]
+    Cod | 1-6 kg | 100%
+    """
+  expected = """
+    MIX winter, setup EC8EBE
+
+    GRADER SETTINGS
+    Species      Whole weight    Chute  Catch  Packed for
+    Cod          0 to 1499 g         3  10.0%  (leftovers)
+    Cod          1500 to 3748 g      1  45.0%  A-1
+    Cod          3749 g and up       2  45.0%  A-2
+    (any other)  0 g and up          3     0%  (leftovers)
+
+    ORDERS
+    Order  Priority  Product           Whole weight    Chutes  First  Later  Missed
+    A-1           1  Cod H&G 1-2.5 kg  1500 to 3748 g  1       45.0%     0%      0%
+    A-2           1  Cod H&G 2.5+ kg   3749 g and up   2       45.0%     0%      0%
+    Shares are of the expected catch. First: the order has first call on these fish. Later: it gets
+    them once the orders ahead of it on the chute are filled. Missed: in its band, but sent elsewhere.
+
+    Every order has a chute.
+
+    """
+  expect_overview(trip, expected)
+}
+
+test "a step of 1000 g leaves a band just the kilograms that are all in it" with scenarios {
+  trip = """
+    chutes 3
+    step 1000 g
+    [species]
+    Cod | H&G | 66,7%
+    [orders]
+    A-1 | Aveiro | Cod | H&G | 2,5-3,5 kg | 1
+    [mix winter]
+    Cod | 1,5-6,5 kg | 100%
+    """
+  expected = """
+    MIX winter, setup 3E4841
+
+    GRADER SETTINGS
+    Species      Whole weight    Chute  Catch  Packed for
+    Cod          0 to 3999 g         3  50.0%  (leftovers)
+    Cod          4000 to 4999 g      1  20.0%  A-1
+    Cod          5000 g and up       3  30.0%  (leftovers)
+    (any other)  0 g and up          3     0%  (leftovers)
+    Chute 2 is unused.
+
+    ORDERS
+    Order  Priority  Product             Whole weight    Chutes  First  Later  Missed
+    A-1           1  Cod H&G 2.5-3.5 kg  3749 to 5247 g  1       20.0%     0%   10.0%
+    Shares are of the expected catch. First: the order has first call on these fish. Later: it gets
+    them once the orders ahead of it on the chute are filled. Missed: in its band, but sent elsewhere.
+
+    Every order has a chute.
+
+    """
+  expect_overview(trip, expected)
+}
+
+test "a step out of range, or a second one, is a mistake on its line" with scenarios {
+  size_rule = "the step has to be a whole number of grams from 1 to 1000, as in 'step 10 g'"
+  (top, message) = each(
+    ("chutes 3\nstep 0 g", "trip:2: {size_rule}"),
+    ("chutes 3\nstep 1001 g", "trip:2: {size_rule}"),
+    ("step 50 g\nchutes 3\nstep 50 g", "trip:3: the step is given twice"),
+  )
+
+  with_tool(() => {
+    write_file("trip", short_trip.replace("chutes 3", top))
+    expect run_command("trip") == CommandResult { exit_code: 1, stderr: "chutes: {message}\n" }
+  })
+}

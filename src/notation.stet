@@ -1,5 +1,5 @@
 // How weights and percentages are written, in the foreman's file and on the sheets.
-import ./weights { Band, Kilos, ListedGrams, Percent, Range, Unit }
+import ./weights { Band, Kilos, ListedGrams, Percent, Range, Step, Unit }
 
 type Kilograms = Decimal(3)
 
@@ -26,6 +26,11 @@ pub fn read_kilos(text: Str) -> Kilos? {
   plain = text.lower_ascii()
   if plain.strip_suffix("t") is some(tonnes) { return Kilos.of(try read_scaled(tonnes, 3)) }
   Kilos.of(try read_whole_number(try plain.strip_suffix("kg")))
+}
+
+// Reads a step such as "10 g".
+pub fn read_step(text: Str) -> Step? {
+  Step.of(try read_whole_number(try text.lower_ascii().strip_suffix("g")))
 }
 
 fn read_grams(text: Str, unit: Unit) -> ListedGrams? {

@@ -2,7 +2,7 @@
 import unicode
 import ./notation
 import ./trip { Catch, ChuteCount, Mix, Order, Priority, Trip, other_species }
-import ./weights { Band, Kilos, Percent }
+import ./weights { Band, Kilos, Percent, Step }
 
 // The line is none if the mistake is something that the file lacks.
 pub data Mistake { line: Int?, message: Text }
@@ -17,6 +17,7 @@ type Trim { species: Text, name: Text, yield: Percent }
 type Reader {
   section: Section = :top,
   chutes: ChuteCount? = none,
+  step: Step? = none,
   species: List<Text> = [],
   trims: List<Trim> = [],
   orders: List<Order> = [],
@@ -91,6 +92,18 @@ fn Reader.read_chutes(edit self, line: Str) {
   }
 
   @chutes = read_chute_count(count)
+}
+
+fn Reader.read_step(edit self, size: Str) {
+  if @step is not none { fail BadLine { message: "the step is given twice" } }
+  @step = notation.read_step(size) else fail BadLine {
+    message: "the step has to be a whole number of grams from 1 to 1000, as in 'step 10 g'",
+  }
+}
+
+fn Reader.read_top(edit self, line: Str) {
+  if line.lower_ascii().strip_prefix("step") is some(size) { return @read_step(size) }
+  @read_chutes(line)
 }
 
 // Returns the species as it was first spelled.
@@ -237,7 +250,7 @@ fn Reader.read_line(edit self, raw_line: Str) {
   cells = line.split('|').map(cell => unicode.trim(cell))
   if cells.any(cell => as_seen(cell).is_empty()) { fail BadLine { message: "a column is empty" } }
   match @section {
-    :top => @read_chutes(seen)
+    :top => @read_top(seen)
     :species => @read_species(cells)
     :orders => @read_order(cells)
     :mix => @read_catch(cells)
@@ -267,5 +280,11 @@ pub fn read(text: Str) -> Trip {
     }
   }
 
-  Trip { chutes, species: reader.species, orders: reader.orders, mixes: reader.mixes }
+  Trip {
+    chutes,
+    step: reader.step else 1,
+    species: reader.species,
+    orders: reader.orders,
+    mixes: reader.mixes,
+  }
 }

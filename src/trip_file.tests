@@ -114,6 +114,33 @@ test "a mistake in a quantity or a catch is reported with its line" {
   expect mistake_in(staged.replace(good, bad)).first_bytes(expected.size) == expected
 }
 
+const stepped = valid.replace("chutes 4", "chutes 4\nstep 10 g")
+
+test "a step of 1 to 1000 g may come before or after the chutes" {
+  (line, step) = each(("step 1 g", 1), ("STEP 25G", 25), ("step\t1000 g", 1000))
+  top = each("{line}\nchutes 4", "chutes 4\n{line}")
+  expect read(valid.replace("chutes 4", top)) == Trip { ..read(valid), step }
+}
+
+test "a step of any other size or unit is a mistake on its line" {
+  size =
+    each("0 g", "1001 g", "-10 g", "2,5 g", "10.0 g", "1 kg", "0,01 kg", "10 mg", "10", "g", "")
+  expect mistake_in(stepped.replace("10 g", size))
+    == "2: the step has to be a whole number of grams from 1 to 1000, as in 'step 10 g'"
+}
+
+test "a second step is a mistake, even if the first was 1 g" {
+  twice = stepped.replace("chutes 4", "step {each(1, 10)} g\nchutes 4")
+  expect mistake_in(twice) == "3: the step is given twice"
+}
+
+test "a step is only read above the first section" {
+  trip = read(valid.replace("tusk", "step 10 g"))
+  expect (trip.step, trip.species[1]) == (1, "step 10 g")
+  expect mistake_in(valid.replace("# A comment.", "step 10 g")).starts_with("7: expected order")
+  expect mistake_in(valid + "\nstep 10 g").starts_with("10: expected species")
+}
+
 test "a # alone is a comment, and one later in a line is ordinary text" {
   expect read(valid.replace("# A comment.", "#")) == read(valid)
   trip = read(valid.replace("Fisk & Sønn", "#1 # Fisk").replace("tusk", "tusk #2"))
@@ -189,6 +216,7 @@ test "files that look the same are read the same, wherever an odd character is" 
     valid.replace("# A comment.", "\n# B | Vigo | blåkveite | H&G | 3+ kg | 1"),
     valid.replace("Fisk & Sønn", ""),
     staged,
+    stepped,
   )
 
   for (at, c) in unicode.char_indices(file) {
@@ -204,6 +232,7 @@ test "a line that begins with # is a comment or a mistake, wherever it is and wh
   (gap, is_comment) = each((" ", true), ("\u{ad}\t", true), ("", false), ("\u{200b}", false))
   rest = each(
     "chutes 5",
+    "step 10 g",
     "[species]",
     "ling",
     "ling | H&G | 70%",
