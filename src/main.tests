@@ -1278,3 +1278,150 @@ test "a step out of range, or a second one, is a mistake on its line" with scena
     expect run_command("trip") == CommandResult { exit_code: 1, stderr: "chutes: {message}\n" }
   })
 }
+
+test "every stage is set in steps, and the plan follows from the ranges as set" with scenarios {
+  trip = """
+    chutes 3
+    step 50 g
+    [species]
+    Cod    | J-cut | 60%
+    Saithe | H&G   | 74%
+    [orders]
+    A-1 | Aveiro | Cod    | J-cut | 0,5-1,5 kg | 1 | 6 t
+    A-2 | Aveiro | Cod    | J-cut | 1,5-2,5 kg | 1 | 20 t
+    S-3 | Klipp  | Saithe | H&G   | 1,5+ kg    | 2 | 8 t
+    [mix winter]
+    catch 100 t
+    Cod    | 0,5-4,5 kg | 70%
+    Saithe | 1-5 kg     | 25%
+    """
+  expected = """
+    MIX winter, stage 1, setup FE452D
+
+    GRADER SETTINGS
+    Species      Whole weight    Chute  Catch  Packed for
+    Cod          0 to 849 g          3   6.1%  (leftovers)
+    Cod          850 to 2499 g       1  28.9%  A-1
+    Cod          2500 to 4149 g      2  28.9%  A-2
+    Cod          4150 g and up       3   6.1%  (leftovers)
+    Saithe       0 g and up          3  25.0%  (leftovers)
+    (any other)  0 g and up          3   5.0%  (leftovers)
+
+    ORDERS
+    Order  Priority  Product               Whole weight    Chutes  First  Later  Missed
+    A-1           1  Cod J-cut 0.5-1.5 kg  834 to 2499 g   1       28.9%     0%    0.3%
+    A-2           1  Cod J-cut 1.5-2.5 kg  2500 to 4166 g  2       28.9%     0%    0.3%
+    S-3           2  Saithe H&G 1.5+ kg    2028 g and up   none       0%     0%   18.6%
+    Shares are of the expected catch. First: the order has first call on these fish. Later: it gets
+    them once the orders ahead of it on the chute are filled. Missed: in its band, but sent elsewhere.
+
+    UNSERVED ORDERS
+    S-3 (priority 2): Saithe H&G 1.5+ kg for Klipp
+      Displaced by A-2 (priority 1), which got the last free chute.
+
+
+    MIX winter, stage 2, setup 47F153
+
+    GRADER SETTINGS
+    Species      Whole weight    Chute  Catch  Packed for
+    Cod          0 to 2499 g         3  35.0%  (leftovers)
+    Cod          2500 to 4149 g      1  28.9%  A-2
+    Cod          4150 g and up       3   6.1%  (leftovers)
+    Saithe       0 to 2049 g         3   6.6%  (leftovers)
+    Saithe       2050 g and up       2  18.4%  S-3
+    (any other)  0 g and up          3   5.0%  (leftovers)
+
+    ORDERS
+    Order  Priority  Product               Whole weight    Chutes  First  Later  Missed
+    A-2           1  Cod J-cut 1.5-2.5 kg  2500 to 4166 g  1       28.9%     0%    0.3%
+    S-3           2  Saithe H&G 1.5+ kg    2028 g and up   2       18.4%     0%    0.1%
+    Shares are of the expected catch. First: the order has first call on these fish. Later: it gets
+    them once the orders ahead of it on the chute are filled. Missed: in its band, but sent elsewhere.
+
+    Every order has a chute.
+
+
+    MIX winter, stage 3, setup CD191F
+
+    GRADER SETTINGS
+    Species      Whole weight    Chute  Catch  Packed for
+    Cod          0 to 2499 g         3  35.0%  (leftovers)
+    Cod          2500 to 4149 g      1  28.9%  A-2
+    Cod          4150 g and up       3   6.1%  (leftovers)
+    Saithe       0 g and up          3  25.0%  (leftovers)
+    (any other)  0 g and up          3   5.0%  (leftovers)
+    Chute 2 is unused.
+
+    ORDERS
+    Order  Priority  Product               Whole weight    Chutes  First  Later  Missed
+    A-2           1  Cod J-cut 1.5-2.5 kg  2500 to 4166 g  1       28.9%     0%    0.3%
+    Shares are of the expected catch. First: the order has first call on these fish. Later: it gets
+    them once the orders ahead of it on the chute are filled. Missed: in its band, but sent elsewhere.
+
+    Every order has a chute.
+
+
+    PLAN winter, catch 100000 kg
+
+    Stage  Setup   From kg   To kg  Filled
+        1  FE452D        0   34632  A-1
+        2  47F153    34632   93266  S-3
+        3  CD191F    93266  100000  none
+
+    Order  Priority  Wanted kg  Packed kg  Short kg  First stage
+    A-1           1       6000       6000         0            1
+    A-2           1      20000      17325      2675            1
+    S-3           2       8000       8000         0            2
+
+    Leftovers: 50314 kg of whole fish
+
+    """
+  expect_overview(trip, expected)
+}
+
+test "an order whose band holds no whole step is named, and packs nothing" with scenarios {
+  trip = """
+    chutes 2
+    step 50 g
+    [species]
+    Cod | round | 100%
+    [orders]
+    A | Aveiro | Cod | round | 1010-1090 g | 1 | 1 t
+    B | Humber | Cod | round | 1010-1990 g | 2 | 9 t
+    [mix winter]
+    catch 100 t
+    Cod | 1-2 kg | 100%
+    """
+  ending = """
+    UNSERVED ORDERS
+    A (priority 1): Cod round 1010-1090 g for Aveiro
+      Displaced by the grader's step of 50 g: no range that it can be set to fits in 1010 to 1089 g.
+
+    """
+  with_tool(() => {
+    write_file("trip", trip)
+    expect run_command("trip -o out").exit_code == 0
+    expect saved("stage-1/cards.txt").contains("Whole fish of 1050 to 1949 g\n")
+    expect saved("stage-1/labels.txt").contains("Grade 1010-1990 g\n")
+    expect saved("stage-1/overview.txt").ends_with(ending)
+    expect saved("stage-2/overview.txt").ends_with(ending)
+    expect saved("stage-2/overview.txt").contains("Chute 1 is unused.\n")
+    expect saved("plan.txt").ends_with("""
+      A             1       1000          0      1000         none
+      B             2       9000       9000         0            1
+
+      Leftovers: 91000 kg of whole fish
+
+      """)
+  })
+}
+
+test "a step that moves no limit changes nothing that's printed or saved" with scenarios {
+  (trip, step) = each((short_trip, 1), (short_trip, 500), (staged_trip, 1))
+  with_tool(() => {
+    write_file("trip", trip)
+    write_file("stepped", "step {step} g\n{trip}")
+    expect run_command("stepped -o new") == run_command("trip -o out")
+    expect sheets_in("new/winter") == sheets_in("out/winter")
+  })
+}

@@ -7,7 +7,7 @@ import ./forecast { Amount }
 import ./setup { Setup }
 import ./sheets
 import ./trip_file
-import ./weights { Percent, Range }
+import ./weights { Percent, Range, Step }
 
 const species_names: List<Text> = ["Cod", "Uer, \"stor\"", "Blåkveite"]
 const trim_names: List<Text> = ["H&G", "fillet"]
@@ -28,6 +28,7 @@ type MoreOrders = List<DrawnOrder> where it.size <= 7
 
 type DrawnTrip {
   chutes: Chutes,
+  step: Step?,
   yields: [[Percent; 2]; 2],
   orders: [DrawnOrder; 3],
   more_orders: MoreOrders,
@@ -50,6 +51,19 @@ type Order {
 
 fn Order.grade(self) -> Text {
   if @end is some(end) { "{@low}-{end} g" } else { "{@low}+ g" }
+}
+
+// Returns the weight of the lightest whole fish that trims to at least this.
+fn Order.whole(self, trimmed: Int) -> Int { (trimmed * 10_000 + @yield - 1) / @yield }
+
+// Returns the band's whole weights if none of the grader's steps is all inside them.
+fn Order.too_narrow(self, step: Int) -> Text? {
+  (first, last) = (@whole(@low), @whole(try @end) - 1)
+  for grams in first..=last - step + 1 {
+    if grams % step == 0 { return none }
+  }
+
+  "{first} to {last} g"
 }
 
 fn Order.with_priority(self) -> Text { "{@name} (priority {@priority})" }
@@ -77,7 +91,8 @@ fn DrawnTrip.ranked_orders(self) -> List<Order> {
 }
 
 fn DrawnTrip.setup(self, orders: [Order]) -> Setup {
-  var text = "chutes {@chutes}\n[species]\n"
+  step_line = if @step is some(grams) { "step {grams} g\n" } else { "" }
+  var text = "chutes {@chutes}\n{step_line}[species]\n"
   for species, yields in @yields {
     for trim, yield in yields {
       percent = "{yield / 100},{(yield % 100).zero_pad(2)}%"
@@ -164,6 +179,14 @@ test "the settings send every weight of every species to one chute that the grad
   }
 }
 
+// The next two tests carry this over to the cards and the overview.
+test "every limit in the settings can be keyed in as it stands" (drawn: DrawnTrip, step: Step) {
+  for row in rows_of(DrawnTrip { ..drawn, step }.setup(drawn.listed_orders())) {
+    expect row.first % step == 0
+    if row.last is some(last) { expect (last + 1) % step == 0 }
+  }
+}
+
 test "the cards and labels match the settings, and have just the orders that fit" (
   drawn: DrawnTrip,
 ) {
@@ -230,6 +253,14 @@ test "the overview matches the settings, and names each unserved order with its 
 
     product = "{order.species} {order.trim} {order.grade()}"
     ending.push("{order.with_priority()}: {product} for {order.buyer}")
+    if drawn.step is some(step) and order.too_narrow(step) is some(band) {
+      ending.push(
+        "Displaced by the grader's step of {step} g: no range that it can be set to fits in {band}."
+      )
+
+      continue
+    }
+
     for row in graded.filter(row => row.meets(order)) {
       rival = ranked.first_where(other => row.suits(other)) else panic("a chute has a label")
       ending.push(
@@ -240,7 +271,7 @@ test "the overview matches the settings, and names each unserved order with its 
 
     // Who got the last chute is proved, and compared with a smaller grader in shortage.tests.
     winners = ranked.filter(other => {
-      setup.unserved[0].last_served.any(winner => winner.name == other.name)
+      setup.unserved.any(unserved => unserved.last_served.any(winner => winner.name == other.name))
     })
 
     if not winners.is_empty() {
@@ -314,6 +345,7 @@ fn ordinary_trip(edit rng: random.Rng) -> DrawnTrip {
 
   DrawnTrip {
     chutes: 2 + rng.below(5),
+    step: none,
     yields: [[6670, 10_000], [7140, 10_000]],
     orders: [orders[0], orders[1], orders[2]],
     more_orders: orders[3..],
@@ -323,5 +355,5 @@ fn ordinary_trip(edit rng: random.Rng) -> DrawnTrip {
 
 test "each urgent order does just as well on trips with ordinary grades" (seed: u64) {
   var rng = random.new(seed)
-  expect_urgent_unharmed(ordinary_trip(edit rng))
+  expect_urgent_unharmed(DrawnTrip { ..ordinary_trip(edit rng), step: each(1, 50, 1000) })
 }
