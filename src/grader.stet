@@ -1,7 +1,7 @@
 // The grader as it's set up for one catch mix: what each chute takes, and which labels it carries.
 import ./search { Span }
 import ./trip { ChuteCount, Order, Trip }
-import ./weights { Range, is_in, trims_into }
+import ./weights { Range, Step, is_in, is_on_steps, trims_into }
 
 // The crew fills the orders in `labels` from first to last.
 pub data Chute { number: Int, species: Text, range: Range, labels: List<Order> }
@@ -132,6 +132,13 @@ pub fn Grader.settings(self, species: Str) -> List<Setting> {
           }
         }
       }
+    }
+  }
+
+  // If the chutes' ranges can be keyed in, so can the leftovers between them.
+  claim every step: Step {
+    if @chutes.all(chute => is_on_steps(chute.range, step)) {
+      result.all(setting => is_on_steps(setting.range, step))
     }
   }
 

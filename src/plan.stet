@@ -35,6 +35,7 @@ pub fn Plan.new(trip: Trip, mix: Mix, catch_weight: Kilos) -> Plan {
     stage.setup.stage == index + 1
       and stage.setup.mix == mix
       and stage.setup.trip.chutes == trip.chutes
+      and stage.setup.trip.step == trip.step
       and stage.setup.trip.orders.all(order => trip.orders.has(order))
   }
 

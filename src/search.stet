@@ -7,7 +7,7 @@
 import big { Integer }
 import ./forecast { Amount, Forecast }
 import ./trip { Mix, Priority, Trip }
-import ./weights { Range }
+import ./weights { Range, Step, is_on_steps }
 
 pub data Span { species: Text, range: Range }
 
@@ -55,6 +55,10 @@ spec fn fit_in(drafts: Drafts, chutes: Int) -> Bool {
   every state, draft in drafts {
     draft.spans.size == state.chutes_used and state.chutes_used <= chutes
   }
+}
+
+spec fn can_be_set(drafts: Drafts, step: Step) -> Bool {
+  every _, draft in drafts { draft.spans.all(span => is_on_steps(span.range, step)) }
 }
 
 fn Ranking.new(priorities: [Priority], whole_catch: Amount) -> Ranking {
@@ -159,6 +163,12 @@ fn Run.merged_with(self, next: Run) -> Run? {
 
 // Returns the pieces that some order wants, by species and then by weight.
 fn cut_into_pieces(species: [Text], wanted: [Span], expected: Forecast) -> List<Run> {
+  claim every step: Step {
+    if wanted.all(span => is_on_steps(span.range, step)) {
+      result.all(piece => is_on_steps(piece.span.range, step))
+    }
+  }
+
   var pieces = List<Run>()
   for name in species {
     ranges = wanted.filter(span => span.species == name).map(span => span.range)
@@ -192,6 +202,10 @@ fn pass_over(drafts: Drafts, next_orders: [Size], edit into: Drafts) {
     if fit_in(drafts, chutes) and fit_in(old into, chutes) { fit_in(into, chutes) }
   }
 
+  claim every step: Step {
+    if can_be_set(drafts, step) and can_be_set(old into, step) { can_be_set(into, step) }
+  }
+
   for state, draft in drafts {
     next = State { ..state, served: state.served.filter(rank => next_orders.has(rank)) }
     if is_better(draft.score, next, into) { into[next] = draft }
@@ -208,6 +222,13 @@ fn give_chute(
   edit into: Drafts,
 ) {
   claim if fit_in(drafts, chutes) and fit_in(old into, chutes) { fit_in(into, chutes) }
+  claim every step: Step {
+    if is_on_steps(run.span.range, step)
+        and can_be_set(drafts, step)
+        and can_be_set(old into, step) {
+      can_be_set(into, step)
+    }
+  }
 
   // An order that was served earlier and goes on past the run contains the run too.
   continuing = run.orders.filter(rank => next_orders.has(rank))
@@ -233,6 +254,7 @@ fn give_chute(
 pub fn best_spans(trip: Trip, mix: Mix, chutes: Int) -> List<Span> {
   require chutes >= 0
   claim result.size <= chutes
+  claim every span in result { is_on_steps(span.range, trip.step) }
 
   // An order that the grader can't be set for takes no part.
   ranked = trip.ranked_orders().filter(order => order.settable_range(trip.step) is not none)
@@ -253,13 +275,14 @@ pub fn best_spans(trip: Trip, mix: Mix, chutes: Int) -> List<Span> {
   }
 
   for first, piece in pieces {
-    invariant every each in decided { fit_in(each, chutes) }
+    invariant every each in decided { fit_in(each, chutes) and can_be_set(each, trip.step) }
 
     drafts = replace(edit decided[first], Drafts())
     pass_over(drafts, orders_at(pieces, first + 1), edit decided[first + 1])
     var run = piece
     for end in first + 1..=pieces.size {
-      invariant every each in decided { fit_in(each, chutes) }
+      invariant every each in decided { fit_in(each, chutes) and can_be_set(each, trip.step) }
+      invariant is_on_steps(run.span.range, trip.step)
 
       give_chute(drafts, run, ranking, chutes, orders_at(pieces, end), edit decided[end])
       next = pieces.get(end) else break

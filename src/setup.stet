@@ -8,7 +8,7 @@ import ./notation
 import ./search
 import ./shortage { Unserved }
 import ./trip { Mix, Order, Trip, other_species }
-import ./weights { is_in }
+import ./weights { Range, is_in, is_on_steps }
 
 pub type Setup {
   // In a stage, this has just the orders that aren't filled.
@@ -29,6 +29,9 @@ pub type Setup {
   // A setting names a chute exactly when that chute's card lists its fish, or else the leftovers.
   claim every setting in @settings { agrees_with_cards(setting, @grader) }
   claim every chute in @grader.chutes { @trip.species.has(chute.species) }
+  // Every limit in the settings and on the cards can be keyed in as it stands.
+  claim every setting in @settings { is_on_steps(setting.range, @trip.step) }
+  claim every chute in @grader.chutes { is_on_steps(chute.range, @trip.step) }
   // The chutes, their labels and the shortages are all those of this trip.
   claim @grader.leftovers == @trip.chutes
   claim every chute in @grader.chutes { is_labeled_from(chute, @trip.orders) }
@@ -57,6 +60,9 @@ spec fn agrees_with_cards(setting: Setting, grader: Grader) -> Bool {
 fn all_settings(trip: Trip, grader: Grader) -> List<Setting> {
   claim sends_each_fish_once(result, trip.species + [other_species])
   claim every setting in result { agrees_with_cards(setting, grader) }
+  claim if grader.chutes.all(chute => is_on_steps(chute.range, trip.step)) {
+    result.all(setting => is_on_steps(setting.range, trip.step))
+  }
 
   names = trip.species + [other_species]
   var settings = List<Setting>()
@@ -130,6 +136,16 @@ pub proof fn blame_is_fair(setup: Setup) {
   claim every unserved in setup.unserved {
     every order in unserved.last_served {
       order != unserved.order and setup.grader.chutes.any(chute => chute.labels.has(order))
+    }
+  }
+}
+
+// The step is blamed exactly when the buyer would refuse a fish of every range that can be set.
+pub proof fn step_is_blamed_fairly(setup: Setup) {
+  claim every unserved in setup.unserved {
+    unserved.is_too_narrow != any range: Range {
+      is_on_steps(range, setup.trip.step)
+        and grader.fits(unserved.order, unserved.order.species, range)
     }
   }
 }

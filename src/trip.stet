@@ -48,7 +48,11 @@ fn are_distinct(names: [Text]) -> Bool {
 pub fn Order.whole_range(self) -> Range { @band.to_whole(@yield) }
 
 // Returns the widest range that the grader can be set to for this order, if there is any.
-pub fn Order.settable_range(self, step: Step) -> Range? { @whole_range().narrowed_to(step) }
+pub fn Order.settable_range(self, step: Step) -> Range? {
+  claim never panics
+
+  @whole_range().narrowed_to(step)
+}
 
 pub fn Order.product(self) -> Text { "{@species} {@trim} {notation.band_text(@band)}" }
 

@@ -37,6 +37,11 @@ pub spec fn is_in(grams: Int, range: Range) -> Bool {
   range.low <= grams and if range.end is some(end) { grams < end } else { true }
 }
 
+// Whether both limits can be keyed in on a grader with this step.
+pub spec fn is_on_steps(range: Range, step: Step) -> Bool {
+  range.low % step == 0 and if range.end is some(end) { end % step == 0 } else { true }
+}
+
 // Whether a whole fish is inside the band once it's trimmed. Nothing is rounded.
 pub spec fn trims_into(grams: Int, yield: Int, band: Band) -> Bool {
   trimmed = grams * yield
@@ -62,6 +67,15 @@ pub fn Band.to_whole(self, yield: Percent) -> Range {
 // Returns the widest range inside this one that the grader can be set to, if there is any. A limit
 // never moves outward, however near a multiple is, since that would let in fish of the wrong grade.
 pub fn Range.narrowed_to(self, step: Step) -> Range? {
+  claim if result is some(range) { is_on_steps(range, step) and @contains(range) }
+
+  // No limit moves further than it has to, and no range is given up that could be set.
+  claim every other: Range {
+    if is_on_steps(other, step) and @contains(other) {
+      result is some(range) and range.contains(other)
+    }
+  }
+
   low = @low.round_up(step)
   exact_end = @end else return Range { low, end: none }
   end = exact_end - exact_end % step
@@ -102,6 +116,10 @@ spec fn is_between(edge: Int, low: Int, end: Grams?) -> Bool {
 // Returns the nearest weight above `grams` at which one of the ranges begins or ends.
 fn next_edge(ranges: [Range], grams: Grams) -> Grams? {
   claim if result is some(edge) { edge > grams }
+  claim if result is some(edge) {
+    any range in ranges { range.low == edge or range.end == edge }
+  }
+
   claim every range in ranges {
     not is_between(range.low, grams, result)
       and not (range.end is some(end) and is_between(end, grams, result))
@@ -125,6 +143,12 @@ pub fn cut_at_edges(ranges: [Range]) -> List<Range> {
 
   claim every piece in result {
     every range in ranges { range.contains(piece) or not range.overlaps(piece) }
+  }
+
+  claim every step: Step {
+    if ranges.all(range => is_on_steps(range, step)) {
+      result.all(piece => is_on_steps(piece, step))
+    }
   }
 
   var pieces = List<Range>(), low: Grams = 0
