@@ -64,12 +64,31 @@ A comment is a whole line: # alone, or # and a space before its text. Any other 
 with # is a mistake, so no order's or species' name can begin with one. A # later in a line is
 ordinary text.
 
+## The grader's step
+
+If the grader only takes limits in steps, add one line such as `step 10 g` above the first section,
+before or after the chutes line. It's a whole number of grams from 1 to 1000. Without it, it's 1 g.
+
+Every range in the settings and on the cards then begins on a multiple of the step, and ends one
+gram before a multiple unless it's open-ended. A band that converts to 676 to 1621 g is set as 680
+to 1619 g. A limit only moves into its band, even if the multiple outside is nearer, so that no
+carton is mislabeled. Where two grades meet between multiples, that step goes to neither.
+
+Shares, plans and setup codes follow from the ranges as set. Labels keep the buyer's grade. In the
+ORDERS table, Whole weight is still the exact band, so Missed includes what the step cuts off.
+
+A band that holds no whole step can't have a chute, and its order is listed as unserved:
+
+    A (priority 1): Cod round 1010-1090 g for Aveiro
+      Displaced by the grader's step of 50 g: no range that it can be set to fits in 1010 to 1089 g.
+
 ## How chutes are given out
 
-Each band is converted to whole weights, and the overlaps are cut into pieces. With enough chutes,
-each piece that's ordered gets its own. Otherwise neighboring pieces are merged under a grade that
-contains them both, or are sent to the leftovers. Of all the possible setups, the program picks by
-settling each priority in full before it looks at the next. Each aim counts before the one below it:
+Each band is converted to whole weights and narrowed to the step, and the overlaps are cut into
+pieces. With enough chutes, each piece that's ordered gets its own. Otherwise neighboring pieces are
+merged under a grade that contains them both, or are sent to the leftovers. Of all the setups that
+the grader can be set to, the program picks by settling each priority in full before it looks at the
+next. Each aim counts before the one below it:
 
 1. The priority has first call on as much of the expected catch as it can.
 2. As many of its orders as possible get some of the expected catch.
@@ -132,6 +151,10 @@ From and To are the whole catch so far. The leftovers are all the fish that no o
 including other species and the catch after the last stage. Kilograms are only rounded, downward, to
 print them, so Short is 0 only for a filled order.
 
+That a less urgent order never changes how much an urgent one may pack (rule 5 in NOTES.md) holds
+within each stage, and needn't hold over a whole trip. A less urgent order can break a tie over
+which urgent order has first call, and so change what each packs in the end.
+
 Each stage is a search of its own. If all are filled, 60 orders over 6 species take 0.3 s, 60 for
 one species about 10 s, and 300 over 10 species with 24 chutes two minutes or more.
 
@@ -143,17 +166,21 @@ Proved, for each setup that sheets are written from, counting just the open orde
   That names a chute which the grader has, counting the leftovers.
 - The settings send a fish to a chute exactly when it's of that chute's species and in its range,
   which are what the card shows. Every other fish goes to the leftovers.
+- Every limit in the settings and on the cards is on the grader's step, in every mix and stage.
+- A band is narrowed to the widest range inside it that the grader can be set to.
 - Every fish that's sent to a chute is of the species, and trims into the grade, on each of that
   chute's labels.
 - A chute has the label of every order that accepts all its fish, and no other. The labels go by
   priority, and then as they're listed.
 - An order is listed as unserved exactly when no chute carries its label. So an order that isn't
   listed may still get few fish, or none of the expected catch.
-- The chutes that are named as displacing it are exactly those that take a fish which its buyer
-  would accept. Each of them also takes a fish that the buyer would refuse.
-- The orders that are named as getting the last chute are exactly those that lose some weight when
-  the mix is planned again with fewer chutes. Each of them has a chute, and none is named while a
-  chute is unused.
+- The step is named as displacing it exactly when every range that the grader can be set to has a
+  fish that its buyer would refuse. No chute or order is named then.
+- Otherwise, the chutes that are named as displacing it are exactly those that take a fish which its
+  buyer would accept. Each of them also takes a fish that the buyer would refuse.
+- And the orders that are named as getting the last chute are exactly those that lose some weight
+  when the mix is planned again with fewer chutes. Each of them has a chute, and none is named while
+  a chute is unused.
 - The part of a catch line that falls in a range is worked out exactly, with no rounding.
 
 Proved, for the count that a plan is written from:
@@ -188,9 +215,12 @@ Checked on every run, which stops before it saves anything if a check fails:
 - In each stage, the orders' First shares and what's sent to the leftovers add up to the catch.
 
 Only tested:
-- The setup is the best by aims 1 to 4, which is compared with trying every setup on small trips.
-  Spare chutes, and that ordered fish get chutes when there are enough, have tests of their own.
-- Each order may pack just as much of the expected catch as if the less urgent weren't listed.
+- The setup is the best by aims 1 to 4, which is compared with trying every setup on small trips, in
+  steps of 1, 2 and 3 g. Spare chutes, and that each whole step of a band gets a chute when there
+  are enough, have tests of their own.
+- In one setup, each order may pack just as much of the expected catch as if the less urgent weren't
+  listed.
+- `step 1 g` prints and saves the same as no step.
 - The second plan, which finds who got the last chute, is the one for exactly one chute fewer.
 - The sheets say what the setup does, including which order is named for a displacing chute. All
   four are read back and compared with each other and with the orders, on generated trips.
