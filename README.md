@@ -164,24 +164,28 @@ Proved, for each setup that sheets are written from, counting just the open orde
 - A whole fish is in a converted range exactly when its trimmed weight, unrounded, is in the band.
 - Every whole-gram weight of every listed species, and of `(any other)`, has exactly one setting.
   That names a chute which the grader has, counting the leftovers.
-- The settings send a fish to a chute exactly when it's of that chute's species and in its range,
-  which are what the card shows. Every other fish goes to the leftovers.
-- Every limit in the settings and on the cards is on the grader's step, in every mix and stage.
-- A band is narrowed to the widest range inside it that the grader can be set to.
+- The settings send a fish to a chute exactly when it's of that chute's species and in its range.
+  Every other fish goes to the leftovers.
+- Every range in the settings and on the cards begins and ends on the grader's step, in every mix
+  and stage.
+- Narrowing a band to the step gives the widest range inside it that the grader can be set to. That
+  the order gets all of that range, when there are enough chutes, is only tested.
 - Every fish that's sent to a chute is of the species, and trims into the grade, on each of that
   chute's labels.
 - A chute has the label of every order that accepts all its fish, and no other. The labels go by
   priority, and then as they're listed.
 - An order is listed as unserved exactly when no chute carries its label. So an order that isn't
   listed may still get few fish, or none of the expected catch.
-- The step is named as displacing it exactly when every range that the grader can be set to has a
-  fish that its buyer would refuse. No chute or order is named then.
-- Otherwise, the chutes that are named as displacing it are exactly those that take a fish which its
-  buyer would accept. Each of them also takes a fish that the buyer would refuse.
-- And the orders that are named as getting the last chute are exactly those that lose some weight
-  when the mix is planned again with fewer chutes. Each of them has a chute, and none is named while
-  a chute is unused.
+- An unserved order is blamed on the step, and on nothing else, exactly when its band holds no whole
+  step.
+- For any other unserved order, the chutes that are blamed are exactly those that take a fish which
+  its buyer would accept. Each of them also takes a fish that the buyer would refuse.
+- The orders that are blamed for getting the last chute are exactly those that lose some fish when
+  the setup is chosen again with fewer chutes. Each of them has a chute, and none is blamed while a
+  chute is unused.
 - The part of a catch line that falls in a range is worked out exactly, with no rounding.
+
+These hold for whichever ranges the search picks, and don't say that it picks well.
 
 Proved, for the count that a plan is written from:
 - No order packs more than its quantity. Rounded down, it has its quantity only if it's filled.
@@ -197,15 +201,22 @@ Proved, for reading a line of the file:
   out the spaces and invisible characters to see how it begins is only tested.
 
 Proved, for saving:
-- Files are only removed or written by their sheet's name, in the folder of one of this run's mixes
-  or its stage folders. A stage folder is only removed if it's empty. Looking for old sheets only
-  reads.
+- A file is only removed if it has the name of a sheet or the plan, in the folder of one of this
+  run's mixes or its stage folders. A stage folder is only removed if it's empty. Looking for old
+  sheets only reads.
+- Nothing is written but this run's sheets and plans. That each has the right name and stage folder
+  is only tested.
 - No sheet is written until all the mix's old sheets have been removed. Finding its stage folders
   is only tested.
 - No sheet is removed or written until it has been found not to be the foreman's own file.
 
-The setup's proofs start from the trip as it was read, and end before it's put into words. They hold
-for whichever ranges the search picks, and don't say that it picks well, or that a run finishes.
+These go by the folders' names. If a mix's or a stage's folder is a link to a folder beside it, the
+sheets there are removed or replaced without warning, even if they're another mix's or stage's from
+the same run. REVIEWS.md has the cases.
+
+The proofs about setups and plans start from the trip as it was read, so a step line that's put
+under [species] sets nothing. They end before the figures are printed or saved. No proof says that a
+run finishes.
 
 Checked on every run, which stops before it saves anything if a check fails:
 - No species is in the trip twice or is called `(any other)`, and each order's species is listed.
@@ -221,7 +232,7 @@ Only tested:
 - In one setup, each order may pack just as much of the expected catch as if the less urgent weren't
   listed.
 - `step 1 g` prints and saves the same as no step.
-- The second plan, which finds who got the last chute, is the one for exactly one chute fewer.
+- The second setup, which finds who got the last chute, is the one for exactly one chute fewer.
 - The sheets say what the setup does, including which order is named for a displacing chute. All
   four are read back and compared with each other and with the orders, on generated trips.
 - Each stage has the setup for just the open orders, and none follows once the plan is done. Whole
