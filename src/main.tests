@@ -1425,3 +1425,174 @@ test "a step that moves no limit changes nothing that's printed or saved" with s
     expect sheets_in("new/winter") == sheets_in("out/winter")
   })
 }
+
+test "a split step wins no chute from another order, but may get a spare one" with scenarios {
+  trip = """
+    chutes 4
+    step 10 g
+    [species]
+    Cod    | H&G | 66,7%
+    Saithe | H&G | 74%
+    [orders]
+    A | Aveiro | Cod    | H&G | 1-2,5 kg | 1 | 20 t
+    B | Aveiro | Cod    | H&G | 2,5+ kg  | 1 | 20 t
+    C | Humber | Cod    | H&G | 1+ kg    | 2 | 20 t
+    D | Klipp  | Saithe | H&G | 1+ kg    | 3 | 20 t
+    [mix winter]
+    catch 100 t
+    Cod    | 1-6 kg | 60%
+    Saithe | 1-5 kg | 40%
+    """
+  expected = """
+    MIX winter, stage 1, setup D68D7D
+
+    GRADER SETTINGS
+    Species      Whole weight    Chute  Catch  Packed for
+    Cod          0 to 1499 g         4   6.0%  (leftovers)
+    Cod          1500 to 3739 g      1  26.9%  A, C
+    Cod          3740 to 3749 g      4   0.1%  (leftovers)
+    Cod          3750 g and up       2  27.0%  B, C
+    Saithe       0 to 1359 g         4   3.6%  (leftovers)
+    Saithe       1360 g and up       3  36.4%  D
+    (any other)  0 g and up          4     0%  (leftovers)
+
+    ORDERS
+    Order  Priority  Product           Whole weight    Chutes  First  Later  Missed
+    A             1  Cod H&G 1-2.5 kg  1500 to 3748 g  1       26.9%     0%    0.1%
+    B             1  Cod H&G 2.5+ kg   3749 g and up   2       27.0%     0%   <0.1%
+    C             2  Cod H&G 1+ kg     1500 g and up   1, 2       0%  53.9%    0.1%
+    D             3  Saithe H&G 1+ kg  1352 g and up   3       36.4%     0%    0.1%
+    Shares are of the expected catch. First: the order has first call on these fish. Later: it gets
+    them once the orders ahead of it on the chute are filled. Missed: in its band, but sent elsewhere.
+
+    Every order has a chute.
+
+
+    MIX winter, stage 2, setup 601977
+
+    GRADER SETTINGS
+    Species      Whole weight    Chute  Catch  Packed for
+    Cod          0 to 1499 g         4   6.0%  (leftovers)
+    Cod          1500 to 3739 g      1  26.9%  A, C
+    Cod          3740 to 3749 g      2   0.1%  C
+    Cod          3750 g and up       3  27.0%  B, C
+    Saithe       0 g and up          4  40.0%  (leftovers)
+    (any other)  0 g and up          4     0%  (leftovers)
+
+    ORDERS
+    Order  Priority  Product           Whole weight    Chutes   First  Later  Missed
+    A             1  Cod H&G 1-2.5 kg  1500 to 3748 g  1        26.9%     0%    0.1%
+    B             1  Cod H&G 2.5+ kg   3749 g and up   3        27.0%     0%   <0.1%
+    C             2  Cod H&G 1+ kg     1500 g and up   1, 2, 3   0.1%  53.9%      0%
+    Shares are of the expected catch. First: the order has first call on these fish. Later: it gets
+    them once the orders ahead of it on the chute are filled. Missed: in its band, but sent elsewhere.
+
+    Every order has a chute.
+
+
+    PLAN winter, catch 100000 kg
+
+    Stage  Setup   From kg   To kg  Filled
+        1  D68D7D        0   74250  D
+        2  601977    74250  100000  none
+
+    Order  Priority  Wanted kg  Packed kg  Short kg  First stage
+    A             1      20000      17928      2072            1
+    B             1      20000      18009      1991            1
+    C             2      20000         20     19980            2
+    D             3      20000      20000         0            1
+
+    Leftovers: 19062 kg of whole fish
+
+    """
+  expect_overview(trip, expected)
+}
+
+test "a split step is split for every less urgent priority too" with scenarios {
+  trip = """
+    chutes 4
+    step 50 g
+    [species]
+    Cod    | H&G | 66,7%
+    Saithe | H&G | 74%
+    [orders]
+    A | Aveiro | Cod    | H&G | 1-2,5 kg | 1
+    B | Aveiro | Cod    | H&G | 2,5+ kg  | 3
+    C | Humber | Cod    | H&G | 1+ kg    | 2
+    D | Klipp  | Saithe | H&G | 1+ kg    | 4
+    [mix winter]
+    Cod    | 1-6 kg | 60%
+    Saithe | 1-5 kg | 40%
+    """
+  expected = """
+    MIX winter, setup 4CDB70
+
+    GRADER SETTINGS
+    Species      Whole weight    Chute  Catch  Packed for
+    Cod          0 to 1499 g         4   6.0%  (leftovers)
+    Cod          1500 to 3699 g      1  26.4%  A, C
+    Cod          3700 to 3749 g      4   0.6%  (leftovers)
+    Cod          3750 g and up       2  27.0%  C, B
+    Saithe       0 to 1399 g         4   4.0%  (leftovers)
+    Saithe       1400 g and up       3  36.0%  D
+    (any other)  0 g and up          4     0%  (leftovers)
+
+    ORDERS
+    Order  Priority  Product           Whole weight    Chutes  First  Later  Missed
+    A             1  Cod H&G 1-2.5 kg  1500 to 3748 g  1       26.4%     0%    0.6%
+    C             2  Cod H&G 1+ kg     1500 g and up   1, 2    27.0%  26.4%    0.6%
+    B             3  Cod H&G 2.5+ kg   3749 g and up   2          0%  27.0%   <0.1%
+    D             4  Saithe H&G 1+ kg  1352 g and up   3       36.0%     0%    0.5%
+    Shares are of the expected catch. First: the order has first call on these fish. Later: it gets
+    them once the orders ahead of it on the chute are filled. Missed: in its band, but sent elsewhere.
+
+    Every order has a chute.
+
+    """
+  expect_overview(trip, expected)
+}
+
+test "a split step still counts for an order more urgent than those that split it" with scenarios {
+  trip = """
+    chutes 4
+    step 50 g
+    [species]
+    Cod    | H&G | 66,7%
+    Saithe | H&G | 74%
+    [orders]
+    A | Aveiro | Cod    | H&G | 1-2,5 kg | 2
+    B | Aveiro | Cod    | H&G | 2,5+ kg  | 2
+    C | Humber | Cod    | H&G | 1+ kg    | 1
+    D | Klipp  | Saithe | H&G | 1+ kg    | 3
+    [mix winter]
+    Cod    | 1-6 kg | 60%
+    Saithe | 1-5 kg | 40%
+    """
+  expected = """
+    MIX winter, setup A2CFBA
+
+    GRADER SETTINGS
+    Species      Whole weight    Chute  Catch  Packed for
+    Cod          0 to 1499 g         4   6.0%  (leftovers)
+    Cod          1500 to 3699 g      1  26.4%  C, A
+    Cod          3700 to 3749 g      2   0.6%  C
+    Cod          3750 g and up       3  27.0%  C, B
+    Saithe       0 g and up          4  40.0%  (leftovers)
+    (any other)  0 g and up          4     0%  (leftovers)
+
+    ORDERS
+    Order  Priority  Product           Whole weight    Chutes   First  Later  Missed
+    C             1  Cod H&G 1+ kg     1500 g and up   1, 2, 3  54.0%     0%      0%
+    A             2  Cod H&G 1-2.5 kg  1500 to 3748 g  1           0%  26.4%    0.6%
+    B             2  Cod H&G 2.5+ kg   3749 g and up   3           0%  27.0%   <0.1%
+    D             3  Saithe H&G 1+ kg  1352 g and up   none        0%     0%   36.5%
+    Shares are of the expected catch. First: the order has first call on these fish. Later: it gets
+    them once the orders ahead of it on the chute are filled. Missed: in its band, but sent elsewhere.
+
+    UNSERVED ORDERS
+    D (priority 3): Saithe H&G 1+ kg for Klipp
+      Displaced by A (priority 2), which got the last free chute.
+
+    """
+  expect_overview(trip, expected)
+}
