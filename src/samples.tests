@@ -102,3 +102,27 @@ pub fn accepts(order: Order, species_name: Str, grams: Int) -> Bool {
   trimmed = grams * order.yield / 10_000
   order.species == species_name and order.band.low <= trimmed < (order.band.end else trimmed + 1)
 }
+
+// Whether the buyer accepts every fish of some step, but only some of the step with this weight.
+fn splits_step_at(order: Order, grams: Int, step: Step) -> Bool {
+  accepted = List.filled_by(heaviest_edge + 1, index => {
+    List.filled_by(step, offset => index * step + offset)
+      .count(weight => accepts(order, order.species, weight))
+  })
+
+  accepted.has(step) and 0 < accepted[grams / step] < step
+}
+
+// Returns how many fish of this weight count in a priority's aims, on a small trip.
+pub fn counted_fish(trip: Trip, priority: Int, species_name: Str, grams: Int) -> Int {
+  is_split = trip.orders.any(order => {
+    order.species == species_name
+      and order.priority <= priority
+      and splits_step_at(order, grams, trip.step)
+  })
+
+  if is_split { return 0 }
+  trip.mixes[0].catches
+    .filter(part => part.species == species_name and part.low <= grams < part.end)
+    .sum(part => part.share * 12 / (part.end - part.low))
+}

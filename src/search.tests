@@ -1,5 +1,8 @@
 import ./notation
-import ./samples { SmallTrip, accepts, crowded_trip, heaviest_edge, small_steps, trip_with }
+import ./samples {
+  SmallTrip, accepts, counted_fish, crowded_trip, heaviest_edge, small_steps, trip_with,
+}
+import ./trip { Catch }
 import ./trip_file
 import ./weights { Step }
 
@@ -64,8 +67,20 @@ test "a band that holds no whole step gets no chute, and cuts no other" {
 }
 
 // The model follows README.md's "How chutes are given out", one gram at a time. It tries every
-// range that the grader can be set to, and not only those that end near a band's edge.
-type ModelChute { species: Text, first: Int, last: Int }
+// range that the grader can be set to, and not only those that end near a band's edge. `fish`
+// has what the chute counts for at each of the three priorities.
+type ModelChute { species: Text, first: Int, last: Int, fish: List<Int> }
+
+fn ModelChute.new(trip: Trip, species: Str, first: Int, last: Int) -> ModelChute {
+  var fish = List.filled(3, 0)
+  for priority in 1..=3 {
+    for grams in first..=last {
+      fish[priority - 1] += counted_fish(trip, priority, species, grams)
+    }
+  }
+
+  ModelChute { species, first, last, fish }
+}
 
 fn ModelChute.suits(self, order: trip.Order) -> Bool {
   accepts(order, @species, @first) and accepts(order, @species, @last)
@@ -76,34 +91,23 @@ fn ModelChute.can_be_set(self, step: Int) -> Bool {
   @first % step == 0 and (@last == heaviest_edge or (@last + 1) % step == 0)
 }
 
-fn ModelChute.fish(self, mix: Mix) -> Int {
-  var fish = 0
-  for part in mix.catches {
-    for grams in @first..=@last {
-      if part.species == @species and part.low <= grams < part.end {
-        fish += part.share * 12 / (part.end - part.low)
-      }
-    }
-  }
-
-  fish
-}
-
 fn model_score(trip: Trip, chutes: [ModelChute]) -> List<Int> {
   var aims = List<Int>()
-  mix = trip.mixes[0]
   for priority in 1..=3 {
     orders = trip.orders.filter(order => order.priority == priority)
     first_call = chutes.filter(
       chute => orders.any(order => chute.suits(order))
         and not trip.orders.any(order => order.priority < priority and chute.suits(order))
     )
-    aims.push(first_call.sum(chute => chute.fish(mix)))
+    aims.push(first_call.sum(chute => chute.fish[priority - 1]))
     aims.push(
-      orders.count(order => chutes.any(chute => chute.suits(order) and chute.fish(mix) > 0))
+      orders.count(
+        order => chutes.any(chute => chute.suits(order) and chute.fish[priority - 1] > 0)
+      )
     )
-    packable =
-      orders.map(order => chutes.filter(chute => chute.suits(order)).sum(chute => chute.fish(mix)))
+    packable = orders.map(
+      order => chutes.filter(chute => chute.suits(order)).sum(chute => chute.fish[priority - 1])
+    )
     aims.push(packable.sum())
     aims.extend(packable)
   }
@@ -128,7 +132,7 @@ fn expect_no_better_setup(trip: Trip) {
   for species in trip.species {
     for first in 0..=heaviest_edge {
       for last in first..=heaviest_edge {
-        chute = ModelChute { species, first, last }
+        chute = ModelChute(trip, species, first, last)
         if chute.can_be_set(trip.step) and trip.orders.any(order => chute.suits(order)) {
           candidates.push(chute)
         }
@@ -136,10 +140,8 @@ fn expect_no_better_setup(trip: Trip) {
     }
   }
 
-  found = best_spans(trip, trip.mixes[0], trip.chutes - 1).map(span => ModelChute {
-    species: span.species,
-    first: span.range.low,
-    last: (span.range.end else heaviest_edge + 1) - 1,
+  found = best_spans(trip, trip.mixes[0], trip.chutes - 1).map(span => {
+    ModelChute(trip, span.species, span.range.low, (span.range.end else heaviest_edge + 1) - 1)
   })
 
   expect found.all(chute => candidates.has(chute))
@@ -154,6 +156,24 @@ test "no setup at all does better" (small: SmallTrip) {
 test "no setup at all does better when orders crowd each other" (seed: u64) {
   set_time_limit(120s)
   for step in small_steps { expect_no_better_setup(crowded_trip(seed, step)) }
+}
+
+// Generated trips seldom have a broad order over two grades that meet inside a step.
+test "no setup at all does better wherever two grades meet under a broader one" {
+  set_time_limit(120s)
+  (edge, step) = (each(2..=7), each(2, 3))
+  trip = trip_with(each(3, 4), [
+    "A | x | cod | round | 1-{edge} g | {each(1, 2)}",
+    "B | x | cod | round | {edge}+ g | {each(1, 3)}",
+    "C | x | cod | round | 0+ g | {each(1, 2)}",
+    "D | x | ling | round | 0+ g | {each(2, 3)}",
+  ])
+
+  catches = [("cod", 0), ("cod", 4), ("ling", 0)].map(((species, low)) => {
+    Catch { species, low, end: low + 4, share: if species == "cod" { 4000 } else { 1000 } }
+  })
+
+  expect_no_better_setup(Trip { ..trip, step, mixes: [Mix { name: "test", catches }] })
 }
 
 test "a spare chute isn't used for a cut that helps nobody" {
@@ -192,19 +212,17 @@ test "equal shares are a tie, however their weights are spread" {
 }
 
 type Share = Int where 1 <= it <= 100
-type Spreads = List<(trip.Catch, Share)> where 1 <= it.size <= 20
+type Spreads = List<(Catch, Share)> where 1 <= it.size <= 20
 
 test "orders for whole species are ranked by the listed shares, at any weights" (
   cod: Spreads,
-  ling: [trip.Catch; 2],
+  ling: [Catch; 2],
   extra: Bool,
 ) {
   // Ling has as much of the catch as cod, or 0.01% more.
-  var catches = cod.map(((part, share)) => trip.Catch { ..part, species: "cod", share })
-  catches.push(trip.Catch { ..ling[0], species: "ling", share: catches.sum(part => part.share) })
-  if extra {
-    catches.push(trip.Catch { ..ling[1], species: "ling", share: 1 })
-  }
+  var catches = cod.map(((part, share)) => Catch { ..part, species: "cod", share })
+  catches.push(Catch { ..ling[0], species: "ling", share: catches.sum(part => part.share) })
+  if extra { catches.push(Catch { ..ling[1], species: "ling", share: 1 }) }
 
   (first, second) = each(("cod", "ling"), ("ling", "cod"))
   orders = ["A | x | {first} | round | 0+ kg | 1", "B | x | {second} | round | 0+ kg | 1"]
