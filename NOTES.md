@@ -16,7 +16,7 @@
 3. The settings never use a chute that the grader doesn't have.
 4. No order goes missing: each has a chute, or is named along with what displaced it.
 5. Listing less urgent orders never changes how much of the expected catch a more urgent order may
-   pack, First and Later together.
+   pack, First and Later together, outside the steps that are split for it.
 6. The settings, cards and labels of a mix, or of one of its stages, describe the same setup.
 7. No line that begins with # ever adds anything to the trip.
 8. Sheets that the foreman is warned about are never changed or removed.

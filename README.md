@@ -95,9 +95,21 @@ next. Each aim counts before the one below it:
 3. Its orders may pack as much as possible: First plus Later, added up over them.
 4. Its order listed first may pack as much as possible, then the one listed second, and so on.
 
-After the last priority, spare chutes take ordered fish that the mix doesn't expect, and remaining
-ties go to the more urgent order, and then to the one listed first. So a less urgent order never
-changes how much an urgent one may pack, but can lose its chute to a cut that urgent orders share.
+A species' step is *split* for a priority if it's only partly inside the exact band of an order of
+that priority, or of a more urgent one. Only a stage's open orders count, and an order whose band
+holds no whole step splits nothing. In all four aims for a priority, the steps that are split for it
+count as if no fish were expected there. So the one step between two grades can't win a chute for a
+broader order, unless that's more urgent than both. Split steps may still go with a wider range, or
+get a spare chute, and the printed shares and plans count every fish.
+
+A coarse step makes this cost more. With `step 1000 g`, each split step is a whole kilogram's range
+of fish. They count for nothing, so a less urgent order can get the chute while they go to the
+leftovers, even if they're all that an urgent order could have packed.
+
+After the last priority, spare chutes take ordered fish that are unexpected or in split steps, and
+remaining ties go to the more urgent order, and then to the one listed first. So a less urgent order
+never changes how much an urgent one may pack, outside the steps that are split for the urgent one.
+But it can lose its chute to a cut that urgent orders share.
 
 Priorities are strict, and there's no least size for a chute. Even one gram for an urgent order can
 win a chute over a rich range for a less urgent one, and the overview's Catch column shows it. To
@@ -151,9 +163,9 @@ From and To are the whole catch so far. The leftovers are all the fish that no o
 including other species and the catch after the last stage. Kilograms are only rounded, downward, to
 print them, so Short is 0 only for a filled order.
 
-That a less urgent order never changes how much an urgent one may pack (rule 5 in NOTES.md) holds
-within each stage, and needn't hold over a whole trip. A less urgent order can break a tie over
-which urgent order has first call, and so change what each packs in the end.
+That a less urgent order never changes how much an urgent one may pack outside its split steps (rule
+5 in NOTES.md) holds within each stage, and needn't hold over a whole trip. A less urgent order can
+break a tie over which urgent order has first call, and so change what each packs in the end.
 
 Each stage is a search of its own. If all are filled, 60 orders over 6 species take 0.3 s, 60 for
 one species about 10 s, and 300 over 10 species with 24 chutes two minutes or more.
@@ -230,7 +242,7 @@ Only tested:
   steps of 1, 2 and 3 g. Spare chutes, and that each whole step of a band gets a chute when there
   are enough, have tests of their own.
 - In one setup, each order may pack just as much of the expected catch as if the less urgent weren't
-  listed.
+  listed, outside the steps that are split for it.
 - `step 1 g` prints and saves the same as no step.
 - The second setup, which finds who got the last chute, is the one for exactly one chute fewer.
 - The sheets say what the setup does, including which order is named for a displacing chute. All

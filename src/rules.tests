@@ -285,30 +285,40 @@ test "the overview matches the settings, and names each unserved order with its 
   expect written.last_items(ending.size) == ending
 }
 
-// Returns the catch that goes to orders of this priority or a more urgent one, and how many of them
-// get some.
-fn urgent_gains(setup: Setup, priority: Int) -> (Amount, Int) {
-  var amount = forecast.nothing(), served = Set<Text>()
-  for chute in setup.grader.chutes {
-    fish = setup.forecast.amount(chute.species, chute.range)
-    urgent = chute.labels.filter(order => order.priority <= priority)
-    if fish.is_zero() or urgent.is_empty() { continue }
-    amount = amount.add(fish)
-    served.extend(urgent.map(order => order.name))
-  }
-
-  (amount, served.size)
+// Returns the first gram of each step that the order splits.
+fn Order.split_steps(self, step: Int) -> List<Int> {
+  if @too_narrow(step) is not none { return [] }
+  edges = [@whole(@low), @whole(@end else @low)]
+  edges.filter(edge => edge % step != 0).map(edge => edge - edge % step)
 }
 
-// Returns how much of the expected catch an order may pack, First and Later together.
-fn packable(setup: Setup, order: Order) -> Amount {
-  rows = rows_of(setup).filter(row => row.chute != setup.trip.chutes and row.suits(order))
-  forecast.total(rows.map(row => {
-    setup.forecast.amount(row.species, Range {
-      low: row.first,
-      end: row.last.map(last => last + 1),
-    })
-  }))
+// Returns the row's expected catch, outside the steps that these orders split.
+fn Row.counted(self, setup: Setup, splitting: [Order]) -> Amount {
+  step = setup.trip.step
+  range = Range { low: @first, end: @last.map(last => last + 1) }
+  var amount = setup.forecast.amount(@species, range)
+  orders = splitting.filter(order => order.species == @species)
+  for low in Set.of(orders.flat_map(order => order.split_steps(step))) {
+    split = Range { low, end: low + step }
+    if range.contains(split) { amount = amount.sub(setup.forecast.amount(@species, split)) }
+  }
+
+  amount
+}
+
+// Returns the catch that a priority has first call on, and what each of its orders may pack, First
+// and Later together. `urgent` has its orders and the more urgent ones.
+fn gains(setup: Setup, priority: Int, urgent: [Order]) -> (Amount, List<Amount>) {
+  rows = rows_of(setup).filter(row => row.chute != setup.trip.chutes)
+  first_call = rows.filter(row => {
+    urgent.filter(order => row.suits(order)).map(order => order.priority).min() == priority
+  })
+
+  packable = urgent.filter(order => order.priority == priority).map(order => {
+    forecast.total(rows.filter(row => row.suits(order)).map(row => row.counted(setup, urgent)))
+  })
+
+  (forecast.total(first_call.map(row => row.counted(setup, urgent))), packable)
 }
 
 fn expect_urgent_unharmed(drawn: DrawnTrip) {
@@ -318,8 +328,10 @@ fn expect_urgent_unharmed(drawn: DrawnTrip) {
     urgent = orders.filter(order => order.priority <= priority)
     if urgent.is_empty() { continue }
     alone = drawn.setup(urgent)
-    expect urgent_gains(with_all, priority) == urgent_gains(alone, priority)
-    for order in urgent { expect packable(with_all, order) == packable(alone, order) }
+    for level in 1..=priority {
+      splitting = urgent.filter(order => order.priority <= level)
+      expect gains(with_all, level, splitting) == gains(alone, level, splitting)
+    }
   }
 }
 

@@ -106,7 +106,8 @@ pub fn accepts(order: Order, species_name: Str, grams: Int) -> Bool {
 // Whether the buyer accepts every fish of some step, but only some of the step with this weight.
 fn splits_step_at(order: Order, grams: Int, step: Step) -> Bool {
   accepted = List.filled_by(heaviest_edge + 1, index => {
-    List.filled_by(step, offset => index * step + offset)
+    List
+      .filled_by(step, offset => index * step + offset)
       .count(weight => accepts(order, order.species, weight))
   })
 

@@ -4,16 +4,24 @@
 // the grader's steps. A chute takes one piece, or a run of pieces that some order's grade contains.
 // The search walks through the pieces and keeps the best draft for each state that could matter
 // later, so its answer is the best there is.
+//
+// The fish in a step that's split for a priority don't count for that priority's orders. README.md
+// says when a step is split.
 import big { Integer }
 import ./forecast { Amount, Forecast }
-import ./trip { Mix, Priority, Trip }
+import ./trip { Mix, Order, Priority, Trip }
 import ./weights { Range, Step, is_on_steps }
 
 pub data Span { species: Text, range: Range }
 
-// A piece, or a run of them. `orders` has the ranks of the orders whose grades contain it, in
-// order.
-type Run { span: Span, orders: List<Size>, amount: Amount, pieces: Int }
+// A step that's split for this priority and all that are less urgent, with the catch that it has.
+type SplitStep { range: Range, priority: Priority, amount: Amount }
+
+// An order whose grade contains a run, with the run's catch that counts for it.
+type Taker { rank: Size, amount: Amount }
+
+// A piece, or a run of them. Its takers go by rank.
+type Run { span: Span, takers: List<Taker>, pieces: Int }
 
 // An order's rank is its place by priority, and then by its line in the file. Its level is its
 // priority's place among the priorities in use. `digit_bits` is the width of a digit of `by_order`.
@@ -83,15 +91,16 @@ fn Ranking.gains(self, run: Run) -> List<Gain> {
   zero = forecast.nothing()
   var gains =
     List.filled(@levels, Gain { first_call: zero, fed: [], packable: zero, by_order: zero })
-  if run.amount.is_zero() { return gains }
-  gains[@level_of[run.orders[0]]].first_call = run.amount
-  for rank in run.orders {
-    level = @level_of[rank]
+  first = run.takers[0]
+  gains[@level_of[first.rank]].first_call = first.amount
+  for taker in run.takers {
+    if taker.amount.is_zero() { continue }
+    level = @level_of[taker.rank]
     last_rank = @level_of.partition_point(other => other <= level) - 1
     edit gain = gains[level]
-    gain.fed.push(rank)
-    gain.packable = gain.packable.add(run.amount)
-    gain.by_order = gain.by_order.add(run.amount.shl(@digit_bits * (last_rank - rank)))
+    gain.fed.push(taker.rank)
+    gain.packable = gain.packable.add(taker.amount)
+    gain.by_order = gain.by_order.add(taker.amount.shl(@digit_bits * (last_rank - taker.rank)))
   }
 
   gains
@@ -122,7 +131,7 @@ fn Score.adding(self, run: Run, gains: [Gain], already_served: [Size]) -> Score 
   supplies =
     List.filled_by(gains.size, level => with_gain(@supplies[level], gains[level], already_served))
   var pieces = @pieces
-  for rank in run.orders { pieces[rank] += run.pieces }
+  for taker in run.takers { pieces[taker.rank] += run.pieces }
   Score { supplies, pieces }
 }
 
@@ -149,38 +158,77 @@ fn Score.beats(self, rival: Score) -> Bool {
   @pieces > rival.pieces
 }
 
+fn Run.find_taker(self, rank: Size) -> read Taker? {
+  taker = try @takers.get(@takers.partition_point(other => other.rank < rank))
+  if taker.rank == rank { taker } else { none }
+}
+
 // Returns none if no grade contains both runs.
 fn Run.merged_with(self, next: Run) -> Run? {
-  orders = @orders.filter(rank => next.orders.has(rank))
-  if orders.is_empty() { return none }
+  takers = @takers.filter_map(taker => {
+    more = try next.find_taker(taker.rank)
+    Taker { rank: taker.rank, amount: taker.amount.add(more.amount) }
+  })
+
+  if takers.is_empty() { return none }
   span = Span {
     species: @span.species,
     range: Range { low: @span.range.low, end: next.span.range.end },
   }
 
-  Run { span, orders, amount: @amount.add(next.amount), pieces: @pieces + next.pieces }
+  Run { span, takers, pieces: @pieces + next.pieces }
 }
 
-// Returns the pieces that some order wants, by species and then by weight.
-fn cut_into_pieces(species: [Text], wanted: [Span], expected: Forecast) -> List<Run> {
-  claim every step: Step {
-    if wanted.all(span => is_on_steps(span.range, step)) {
-      result.all(piece => is_on_steps(piece.span.range, step))
+// Returns each step of a species that's split, once, under the most urgent order that splits it.
+fn find_split_steps(
+  species: Str,
+  ranked: [Order],
+  step: Step,
+  expected: Forecast,
+) -> List<SplitStep> {
+  var splits = List<SplitStep>()
+  for order in ranked {
+    if order.species != species { continue }
+    for range in order.whole_range().split_steps(step) {
+      if splits.any(split => split.range == range) { continue }
+      amount = expected.amount(species, range)
+      splits.push(SplitStep { range, priority: order.priority, amount })
     }
   }
 
+  splits
+}
+
+// Returns the catch in these steps that doesn't count for this priority.
+fn split_amount(splits: [SplitStep], priority: Priority) -> Amount {
+  forecast.total(splits.filter(split => split.priority <= priority).map(split => split.amount))
+}
+
+// Returns the pieces that some order wants, by species and then by weight.
+fn cut_into_pieces(species: [Text], ranked: [Order], step: Step, expected: Forecast) -> List<Run> {
+  claim result.all(piece => is_on_steps(piece.span.range, step))
+
+  wanted = ranked.map(order => Span {
+    species: order.species,
+    range: order.settable_range(step) else panic("only orders that hold a whole step are ranked"),
+  })
+
   var pieces = List<Run>()
   for name in species {
+    splits = find_split_steps(name, ranked, step, expected)
     ranges = wanted.filter(span => span.species == name).map(span => span.range)
     for range in weights.cut_at_edges(ranges) {
-      var orders = List<Size>()
+      all_fish = expected.amount(name, range)
+      splits_inside = splits.filter(split => range.contains(split.range))
+      var takers = List<Taker>()
       for rank, span in wanted {
-        if span.species == name and span.range.contains(range) { orders.push(rank) }
+        if span.species != name or not span.range.contains(range) { continue }
+        amount = all_fish.sub(split_amount(splits_inside, ranked[rank].priority))
+        takers.push(Taker { rank, amount })
       }
 
-      if orders.is_empty() { continue }
-      amount = expected.amount(name, range)
-      pieces.push(Run { span: Span { species: name, range }, orders, amount, pieces: 1 })
+      if takers.is_empty() { continue }
+      pieces.push(Run { span: Span { species: name, range }, takers, pieces: 1 })
     }
   }
 
@@ -188,7 +236,7 @@ fn cut_into_pieces(species: [Text], wanted: [Span], expected: Forecast) -> List<
 }
 
 fn orders_at(pieces: [Run], at: Size) -> List<Size> {
-  if at < pieces.size { pieces[at].orders } else { [] }
+  if at < pieces.size { pieces[at].takers.map(taker => taker.rank) } else { [] }
 }
 
 fn is_better(score: Score, state: State, drafts: Drafts) -> Bool {
@@ -231,11 +279,13 @@ fn give_chute(
   }
 
   // An order that was served earlier and goes on past the run contains the run too.
-  continuing = run.orders.filter(rank => next_orders.has(rank))
+  continuing = run.takers.filter(taker => next_orders.has(taker.rank))
+  fed = continuing.filter(taker => not taker.amount.is_zero()).map(taker => taker.rank)
+  unfed = continuing.filter(taker => taker.amount.is_zero()).map(taker => taker.rank)
   gains = ranking.gains(run)
   for state, draft in drafts {
     if state.chutes_used == chutes { continue }
-    served = continuing.filter(rank => not run.amount.is_zero() or state.served.has(rank))
+    served = fed + unfed.filter(rank => state.served.has(rank))
     next = State { chutes_used: state.chutes_used + 1, served }
 
     if into.get(next) is some(rival) and draft.score.falls_short(rival.score, gains, state.served) {
@@ -258,14 +308,11 @@ pub fn best_spans(trip: Trip, mix: Mix, chutes: Int) -> List<Span> {
 
   // An order that the grader can't be set for takes no part.
   ranked = trip.ranked_orders().filter(order => order.settable_range(trip.step) is not none)
-  wanted = ranked.map(order => Span {
-    species: order.species,
-    range: order.settable_range(trip.step) else panic("the others were left out"),
-  })
+  pieces = cut_into_pieces(trip.species, ranked, trip.step, Forecast(mix))
 
-  pieces = cut_into_pieces(trip.species, wanted, Forecast(mix))
-  ranking =
-    Ranking(ranked.map(order => order.priority), forecast.total(pieces.map(piece => piece.amount)))
+  // No order counts more of a piece than its most urgent taker does.
+  whole_catch = forecast.total(pieces.map(piece => piece.takers[0].amount))
+  ranking = Ranking(ranked.map(order => order.priority), whole_catch)
 
   // The drafts at an index have decided all the pieces before it.
   var decided = List.filled(pieces.size + 1, Drafts())

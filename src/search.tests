@@ -60,6 +60,24 @@ test "the step between two neighboring grades only gets a chute under a broader 
     == "cod 1000 to 1999 g, cod 2000 to 2049 g, cod 2050 g and up"
 }
 
+test "a split step goes with a wider range, and gets a chute of its own only if one is spare" {
+  orders = [
+    "A | x | cod | round | 1000-2010 g | 1",
+    "B | x | cod | round | 2000-2050 g | 2",
+    "C | x | ling | round | 1000-1050 g | 3",
+  ]
+  expect chosen(2, orders, step: 50) == "cod 1000 to 1999 g, ling 1000 to 1049 g"
+  expect chosen(3, orders, step: 50).contains("cod 2000 to 2049 g")
+  expect chosen(2, [orders[0], "B | x | cod | round | 2+ kg | 2"], step: 50)
+    == "cod 1000 to 1999 g, cod 2000 g and up"
+}
+
+test "a step isn't split by a band that holds no whole step, or by another species'" {
+  other = each("A | x | cod | round | 1010-1090 g | 1", "A | x | ling | round | 1010-1100 g | 2")
+  orders = [other, "B | x | cod | round | 1000-1050 g | 2", "C | x | ling | round | 2+ kg | 3"]
+  expect chosen(1, orders, step: 50) == "cod 1000 to 1049 g"
+}
+
 test "a band that holds no whole step gets no chute, and cuts no other" {
   narrow = "A | x | cod | round | 1010-1090 g | 1"
   expect chosen(9, [narrow], step: 50) == ""

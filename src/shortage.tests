@@ -1,5 +1,4 @@
-import ./forecast { Forecast }
-import ./samples { SmallTrip, heaviest_edge, small_steps, trip_with }
+import ./samples { SmallTrip, counted_fish, heaviest_edge, small_steps, trip_with }
 import ./weights { Step }
 
 fn best_grader(trip: Trip) -> Grader {
@@ -72,8 +71,12 @@ test "an expected order isn't left for the leftovers while a less urgent one has
   for unserved in unserved_in(trip) {
     order = unserved.order
     range = order.settable_range(trip.step) else continue
-    if unserved.rivals.is_empty()
-        and Forecast(trip.mixes[0]).amount(order.species, range).sign() > 0 {
+    var fish = 0
+    for grams in range.low..(range.end else heaviest_edge) {
+      fish += counted_fish(trip, order.priority, order.species, grams)
+    }
+
+    if unserved.rivals.is_empty() and fish > 0 {
       expect best_grader(trip).chutes.all(chute => chute.labels[0].priority <= order.priority)
     }
   }

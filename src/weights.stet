@@ -82,6 +82,18 @@ pub fn Range.narrowed_to(self, step: Step) -> Range? {
   if low < end { Range { low, end } } else { none }
 }
 
+// Returns the steps that are only partly inside this range, or none if it holds no whole step.
+pub fn Range.split_steps(self, step: Step) -> List<Range> {
+  narrowed = @narrowed_to(step) else return []
+  var steps = List<Range>()
+  if @low < narrowed.low {
+    steps.push(Range { low: narrowed.low - step, end: narrowed.low })
+  }
+
+  if narrowed.end is some(end) and @end != end { steps.push(Range { low: end, end: end + step }) }
+  steps
+}
+
 pub fn Range.contains(self, other: Range) -> Bool {
   claim result == every grams: Int {
     if is_in(grams, other) { is_in(grams, self) }
