@@ -1596,3 +1596,32 @@ test "a split step still counts for an order more urgent than those that split i
     """
   expect_overview(trip, expected)
 }
+
+test "a step or a broken heading under [species] is a mistake, and not a species" with scenarios {
+  (lines, message) = each(
+    (
+      "step 10 g\nCod | H&G | 66,7%",
+      "trip:3: a line under [species] can't begin with 'step': "
+        + "move it above the first section, or rename the species",
+    ),
+    (
+      "Cod | H&G | 66,7%\n[mix winter] # January\nCod | 1-6 kg | 100%",
+      "trip:4: a line that begins with [ has to be a heading: "
+        + "end it with ], as in [mix winter], and put any comment on a line of its own",
+    ),
+  )
+
+  trip = """
+    chutes 2
+    [species]
+    {lines}
+    [orders]
+    A | Aveiro | Cod | H&G | 1-2,5 kg | 1
+    [mix summer]
+    Cod | 1-3 kg | 100%
+    """
+  with_tool(() => {
+    write_file("trip", trip)
+    expect run_command("trip") == CommandResult { exit_code: 1, stderr: "chutes: {message}\n" }
+  })
+}
