@@ -141,6 +141,32 @@ test "a step is only read above the first section" {
   expect mistake_in(valid + "\nstep 10 g").starts_with("10: expected species")
 }
 
+test "a setting or a broken heading is a mistake on any line where it wouldn't take effect" {
+  // Each has the numbers of the lines on which it may be at home.
+  (start, home): (Str, List<Int>) = each(
+    ("step", [1, 2]),
+    ("\u{a0}ST\u{200b}EP", [1, 2]),
+    ("Chutes", [1, 2]),
+    ("catch", [9, 10]),
+    ("[", []),
+    ("\u{feff} [mix winter", []),
+    ("[orders] #", []),
+  )
+  rest = each("", " 10 g", "6", ": 4 t", "\u{ad}\t4 t", "-ling", " | H&G | 50%", "|1-2 kg|10%")
+
+  lines = valid.lines()
+  for at in 0..=lines.size {
+    if home.has(at + 1) { continue }
+    line = "{start}{rest}"
+    expect mistake_in((lines[..at] + [line[..]] + lines[at..]).join("\n")).starts_with("{at + 1}: ")
+  }
+}
+
+test "any other line of one column under [species] is a species" {
+  name = each("Steppe", "stepå", "step\u{301}", "catch\u{ad}fish", "chute 6", "by-catch", "a [b]")
+  expect read(valid.replace("tusk", name)).species == ["Blåkveite", name]
+}
+
 test "a # alone is a comment, and one later in a line is ordinary text" {
   expect read(valid.replace("# A comment.", "#")) == read(valid)
   trip = read(valid.replace("Fisk & Sønn", "#1 # Fisk").replace("tusk", "tusk #2"))
