@@ -47,7 +47,6 @@ Rule 5 needn't hold over a whole trip.
   no extra chute makes a difference to it. In a plan it stays open, and packs nothing.
 - Any other unserved order is displaced by each chute that takes a fish in its exact band, even one
   that the step would have kept from it.
-- A step is only read above the first section. Under [species], `step 10 g` is a species' name.
 - A yield is the weight of the piece that's graded, as a share of the whole fish. For fillets that
   are graded singly, list the yield of one fillet.
 - Listed weights are whole grams, in g or kg, up to 1000 kg. Percentages have up to two decimals.

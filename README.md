@@ -64,6 +64,10 @@ A comment is a whole line: # alone, or # and a space before its text. Any other 
 with # is a mistake, so no order's or species' name can begin with one. A # later in a line is
 ordinary text.
 
+Under [species], a line is a mistake if it begins with `[` and isn't a heading. So is one that
+begins with `step`, `chutes` or `catch`, in any case, with no letter straight after, even if it has
+three columns. Any other one-column line there is a species, so a misspelled `setp 10 g` is one.
+
 ## The grader's step
 
 If the grader only takes limits in steps, add one line such as `step 10 g` above the first section,
@@ -226,9 +230,8 @@ These go by the folders' names. If a mix's or a stage's folder is a link to a fo
 sheets there are removed or replaced without warning, even if they're another mix's or stage's from
 the same run. REVIEWS.md has the cases.
 
-The proofs about setups and plans start from the trip as it was read, so a step line that's put
-under [species] sets nothing. They end before the figures are printed or saved. No proof says that a
-run finishes.
+The proofs about setups and plans start from the trip as it was read, and end before the figures are
+printed or saved. No proof says that a run finishes.
 
 Checked on every run, which stops before it saves anything if a check fails:
 - No species is in the trip twice or is called `(any other)`, and each order's species is listed.

@@ -12,6 +12,13 @@ type BadLine { message: Text }
 
 type Section = top | species | orders | mix
 
+// The words that begin a setting, and where its line belongs.
+table Keyword | home: Str {
+  step        | "above the first section"
+  chutes      | "above the first section"
+  catch       | "under its [mix NAME]"
+}
+
 type Trim { species: Text, name: Text, yield: Percent }
 
 type Reader {
@@ -119,7 +126,34 @@ fn Reader.add_species(edit self, name: Str) -> Text {
   name
 }
 
-fn Reader.read_species(edit self, cells: [Str]) {
+// Returns the keyword that the line begins with, unless it's only the start of a longer word.
+fn leading_keyword(line: Str) -> Keyword? {
+  key = name_key(line)
+  Keyword.all.first_where(keyword => {
+    rest = key.strip_prefix(keyword.name) else return false
+    not (rest.chars.first() is some(next) and unicode.is_letter(next))
+  })
+}
+
+// Nearly any line would do as a species, so one that belongs elsewhere could be lost unnoticed.
+fn refuse_if_misplaced(line: Str) {
+  if line.starts_with("[") {
+    fail BadLine {
+      message: "a line that begins with [ has to be a heading: "
+        + "end it with ], as in [mix winter], and put any comment on a line of its own",
+    }
+  }
+
+  if leading_keyword(line) is some(keyword) {
+    fail BadLine {
+      message: "a line under [species] can't begin with '{keyword.name}': "
+        + "move it {keyword.home}, or rename the species",
+    }
+  }
+}
+
+fn Reader.read_species(edit self, line: Str, cells: [Str]) {
+  refuse_if_misplaced(line)
   match cells {
     [name] => _ = @add_species(name)
     [name, trim, yield] => {
@@ -251,7 +285,7 @@ fn Reader.read_line(edit self, raw_line: Str) {
   if cells.any(cell => as_seen(cell).is_empty()) { fail BadLine { message: "a column is empty" } }
   match @section {
     :top => @read_top(seen)
-    :species => @read_species(cells)
+    :species => @read_species(seen, cells)
     :orders => @read_order(cells)
     :mix => @read_catch(cells)
   }

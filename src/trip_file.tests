@@ -92,9 +92,9 @@ test "an order may have a quantity, and a mix a catch anywhere in its section" {
   expect two_mixes.mixes.map(mix => mix.weight) == [none, 1]
 }
 
-test "a species may be called catch" {
-  trip = read(staged.replace("tusk", "catch 1 t") + "\ncatch 1 t | 1-2 kg | 5%")
-  expect (trip.mixes[0].catches[1].species, trip.mixes[0].weight) == ("catch 1 t", 400_000)
+test "a species' name may begin with the letters of catch" {
+  trip = read(staged.replace("tusk", "catchfish") + "\ncatchfish | 1-2 kg | 5%")
+  expect (trip.mixes[0].catches[1].species, trip.mixes[0].weight) == ("catchfish", 400_000)
 }
 
 test "a mistake in a quantity or a catch is reported with its line" {
@@ -135,8 +135,7 @@ test "a second step is a mistake, even if the first was 1 g" {
 }
 
 test "a step is only read above the first section" {
-  trip = read(valid.replace("tusk", "step 10 g"))
-  expect (trip.step, trip.species[1]) == (1, "step 10 g")
+  expect mistake_in(valid.replace("tusk", "step 10 g")).starts_with("4: a line under [species]")
   expect mistake_in(valid.replace("# A comment.", "step 10 g")).starts_with("7: expected order")
   expect mistake_in(valid + "\nstep 10 g").starts_with("10: expected species")
 }
@@ -160,6 +159,13 @@ test "a setting or a broken heading is a mistake on any line where it wouldn't t
     line = "{start}{rest}"
     expect mistake_in((lines[..at] + [line[..]] + lines[at..]).join("\n")).starts_with("{at + 1}: ")
   }
+}
+
+test "a setting under [species] is told where it belongs" {
+  (line, home) =
+    each(("Chutes 6", "above the first section"), ("catch 4 t", "under its [mix NAME]"))
+  expect mistake_in(valid.replace("tusk", line))
+    .ends_with(": move it {home}, or rename the species")
 }
 
 test "any other line of one column under [species] is a species" {
