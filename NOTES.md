@@ -28,6 +28,7 @@
 13. Every limit in the settings and on the cards can be keyed in as it stands: a range begins on a
     multiple of the grader's step, and ends one gram before a multiple unless it's open-ended.
 14. `step 1 g` prints and saves just what no step does.
+15. After a successful save, every mix and stage has its own sheets.
 
 In a mix that's planned in stages, rules 1 to 6 hold within each stage, for the orders still open.
 Rule 5 needn't hold over a whole trip.
@@ -69,12 +70,13 @@ Rule 5 needn't hold over a whole trip.
   that's cut short, one may lack sheets and the later ones keep their old sheets until the next run.
 - A stage folder is named `stage-` and a number from 1 up, with no leading zero. So `stage-01` and
   `stage-1-old` are the foreman's, as is `Stage-1` unless the disk ignores case.
-- A stage folder that's a link is cleared like any other. If it leads out of the mix's folder, the
-  save stops before it changes that mix.
+- If several links would stop a save, the first is named, by the order of the mixes in the file.
+- A single sheet that's a link is replaced, and what it leads to is left alone. If it leads out of
+  its folder, the save fails there with "access is denied".
 - If a new sheet would replace the foreman's file, the save stops before it changes that mix. If his
   file only has the name of an old sheet, it stays and the save goes on.
 - A dropped mix's folder is warned about once, whether it holds sheets, a plan or a stage's sheets.
 - The look for old sheets follows no link, since a link isn't a folder or a file. A folder counts as
-  written if a mix was saved to it by any name, as through a link or on a disk that ignores case.
+  written if a mix was saved to it by any name, as on a disk that ignores case.
 - A folder inside the output folder that can't be looked into gets a warning that says so, and the
   others are still looked at. Warnings are printed after the overview.

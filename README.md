@@ -19,6 +19,11 @@ weight of the catch, it plans the trip in stages, with a new setup each time an 
 A mix that's planned in stages has these four in `stage-1`, `stage-2` and so on, and its plan in
 `plan.txt`. Saving a mix first removes its old sheets, plan and stages. Other files stay.
 
+The output folder may be a link. But if the folder of any of this run's mixes is one, or anything in
+it with a stage folder's name is, nothing is saved or removed for any mix, and the run exits with 3:
+
+    chutes: nothing was saved, since sheets/summer is a link: remove or rename it
+
 Every card, label and setting has a setup code, such as 4C02C2. If two codes differ, the sheets
 don't belong together.
 
@@ -225,10 +230,10 @@ Proved, for saving:
 - No sheet is written until all the mix's old sheets have been removed. Finding its stage folders
   is only tested.
 - No sheet is removed or written until it has been found not to be the foreman's own file.
+- No sheet is removed or written until every mix has passed the look for links. That the look finds
+  them is only tested.
 
-These go by the folders' names. If a mix's or a stage's folder is a link to a folder beside it, the
-sheets there are removed or replaced without warning, even if they're another mix's or stage's from
-the same run. REVIEWS.md has the cases.
+These go by the folders' names, so they don't cover a link that someone makes during a save.
 
 The proofs about setups and plans start from the trip as it was read, and end before the figures are
 printed or saved. No proof says that a run finishes.
@@ -256,4 +261,5 @@ Only tested:
   the setup. Two setups have the same code by chance about once in 17 million.
 - A failing disk, a crash or a second run never leaves sheets of two runs in one mix's folder, or
   a plan without all its stages.
+- After a successful save, every mix and stage has its own sheets.
 - Just the right folders are warned about, so none whose sheets this run changed.

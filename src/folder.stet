@@ -5,6 +5,9 @@ import ./sheets { Place, Sheet }
 
 pub type WouldReplaceSource {}
 
+// `path` is that of a mix's or a stage's folder, from the output folder.
+pub data FolderIsLink { path: Text }
+
 // `folder` is a name directly inside the output folder.
 pub type Warning = old_sheets(folder: Text) | not_looked_through(io.Error)
 
@@ -15,8 +18,19 @@ pub fn save(out: Path, schedules: [Schedule], source: Path) -> List<Warning> {
     any schedule in schedules { identical(folder, folder_of(schedule, out)) }
   }
 
+  // No mix is touched until all of them have been looked at for links.
+  claim before save_mix(_, _, _, _) {
+    every schedule in schedules { refuse_links(schedule, out) returned _ }
+  }
+
   io.make_folders(out)
   _lock = io.lock("{out}/")
+  for index, schedule in schedules {
+    invariant every done in schedules[..index] { refuse_links(done, out) returned _ }
+
+    refuse_links(schedule, out)
+  }
+
   for schedule in schedules {
     mix_folder = folder_of(schedule, out)
     io.make_folders(mix_folder)
@@ -32,7 +46,20 @@ fn stage_names(listed: [Text]) -> List<Text> {
   listed.map(name => name.lower_ascii()).filter(name => sheets.is_stage_folder(name))
 }
 
-// Returns the names of the stage folders that a mix's folder has, including links to folders.
+// Through a link, saving one mix or stage could replace or remove another's sheets.
+fn refuse_links(schedule: Schedule, out: Path) {
+  opened = io.Folder.open_to_read(out)
+  mix = schedule.mix_name()
+  stat = opened.stat(mix) else return
+  if stat.kind == :link { fail FolderIsLink { path: mix } }
+  if stat.kind != :folder { return }
+  for stage in stage_names(opened.list_names(mix)) {
+    path = "{mix}/{stage}"
+    if opened.stat(path)?.kind == :link { fail FolderIsLink { path } }
+  }
+}
+
+// Returns the names of the stage folders that a mix's folder has.
 fn find_stage_folders(folder: Path) -> List<Text> {
   claim never uses files except [files.read]
   claim if succeeds {
@@ -114,14 +141,13 @@ fn path_of(place: Place, folder: Path) -> Path {
 fn find_old_sheets(out: Path, schedules: [Schedule]) -> List<Warning> {
   claim never uses files except [files.read]
 
-  // A name can't tell whether this run wrote to a folder, since a disk may ignore case, and a mix's
-  // folder may be a link to another.
+  // A name can't tell whether this run wrote to a folder, since a disk may ignore case.
   written = schedules.filter_map(schedule => io.stat(folder_of(schedule, out)))
   opened = io.Folder.open_to_read(out)
   var warnings = List<Warning>()
   for entry in opened.list() {
     if not is_other_folder(entry.stat, written) { continue }
-    has_sheets = holds_old_sheets(opened, entry.name, written) catch e {
+    has_sheets = holds_old_sheets(opened, entry.name) catch e {
       warnings.push(:not_looked_through(e))
       continue
     }
@@ -142,12 +168,10 @@ fn holds_sheets(out: io.Folder, name: Str) -> Bool {
 }
 
 // Whether the folder holds any of the four sheets, a plan or a stage's sheets.
-fn holds_old_sheets(out: io.Folder, name: Str, written: [io.Stat]) -> Bool {
+fn holds_old_sheets(out: io.Folder, name: Str) -> Bool {
   if holds_sheets(out, name) { return true }
   if out.stat("{name}/{sheets.plan_file_name}")?.kind == :file { return true }
   stage_names(out.list_names(name)).any(stage => {
-    out.stat("{name}/{stage}") is some(stat)
-      and is_other_folder(stat, written)
-      and holds_sheets(out, "{name}/{stage}")
+    out.stat("{name}/{stage}")?.kind == :folder and holds_sheets(out, "{name}/{stage}")
   })
 }

@@ -33,20 +33,24 @@ fn read_trip(file: cli.File) -> Trip {
   }
 }
 
+fn path_text(out: cli.File, inside: Str) -> Text { "{out.text().trim_suffix("/")}/{inside}" }
+
 // Returns the warnings to print.
 fn save(out: cli.File, schedules: [Schedule], source: cli.File) -> List<Text> {
   warnings = folder.save(out.path(), schedules, source.path()) catch e {
-    reason = match e {
-      folder.WouldReplaceSource(_) => "one would replace {source.text()}"
-      io.Error(cause) => "{cause}"
+    message = match e {
+      folder.FolderIsLink(link) =>
+        "nothing was saved, since {path_text(out, link.path)} is a link: remove or rename it"
+      folder.WouldReplaceSource(_) =>
+        "the sheets weren't all saved: one would replace {source.text()}"
+      io.Error(cause) => "the sheets weren't all saved: {cause}"
     }
 
-    fail Failure { exit_code: cannot_save, message: "the sheets weren't all saved: {reason}" }
+    fail Failure { exit_code: cannot_save, message }
   }
 
   warnings.map(warning => match warning {
-    :old_sheets(name) =>
-      "{out.text().trim_suffix("/")}/{name} has sheets that this run didn't write"
+    :old_sheets(name) => "{path_text(out, name)} has sheets that this run didn't write"
     :not_looked_through(cause) => "couldn't look through {out.text()} for old sheets: {cause}"
   })
 }

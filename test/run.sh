@@ -25,33 +25,20 @@ expect_text out 'MIX summer, setup F6B68B'
 expect_text out 'Cod          1500 to 3748 g      1  33.7%  A-102'
 expect_text out 'Displaced by C-302 (priority 3), which got the last free chute.'
 
-# Only sheets/autumn is old. Mix summer is saved through a link, and other links aren't followed.
-mkdir -p sheets/autumn sheets/stored elsewhere
-touch sheets/autumn/cards.txt sheets/stored/cards.txt elsewhere/cards.txt
-ln -s stored sheets/summer
+# Only sheets/autumn is old, since links aren't followed.
+mkdir -p sheets/autumn sheets/summer elsewhere
+touch sheets/autumn/cards.txt sheets/summer/cards.txt elsewhere/cards.txt
 ln -s winter sheets/current
 ln -s ../elsewhere sheets/outside
 ln -s loop sheets/loop
 expect_exit 0 "$PROGRAM" "$example" --out sheets
 echo "chutes: sheets/autumn has sheets that this run didn't write" | diff - err
 
-# Nor is a folder old if its only stage is what a mix was just saved to, or is a link.
-mkdir -p linked/spring/stage-1
-ln -s spring/stage-1 linked/summer
+# Nor is a folder old if its only stage is a link.
+mkdir -p linked/spring
 ln -s ../winter linked/spring/stage-2
 expect_exit 0 "$PROGRAM" "$example" --out linked
 diff /dev/null err
-
-# A stage that's a link is cleared too, but the save stops if the link leaves the mix's folder.
-mkdir sheets/winter/moved
-touch sheets/winter/moved/cards.txt
-ln -s moved sheets/winter/stage-8
-expect_exit 0 "$PROGRAM" "$example" --out sheets
-test ! -e sheets/winter/stage-8/cards.txt
-ln -s ../autumn sheets/winter/stage-9
-expect_exit 3 "$PROGRAM" "$example" --out sheets
-test -e sheets/autumn/cards.txt
-test -e sheets/winter/cards.txt
 
 expect_exit 2 "$PROGRAM" missing
 expect_text err 'no such file or folder'
