@@ -1694,3 +1694,43 @@ test "a step or a broken heading under [species] is a mistake, and not a species
     expect run_command("trip") == CommandResult { exit_code: 1, stderr: "chutes: {message}\n" }
   })
 }
+
+test "an unserved order is told when the step leaves it no expected fish" with scenarios {
+  trip = """
+    chutes 2
+    step 10 g
+    [species]
+    Cod    | H&G | 66,7%
+    Saithe | H&G | 74%
+    [orders]
+    A | Aveiro | Cod    | H&G | 2+ kg | 1
+    C | Klipp  | Saithe | H&G | 1+ kg | 9
+    [mix winter]
+    Cod    | 1-3 kg | 60%
+    Saithe | 1-4 kg | 40%
+    """
+  expected = """
+    MIX winter, setup 520707
+
+    GRADER SETTINGS
+    Species      Whole weight   Chute  Catch  Packed for
+    Cod          0 g and up         2  60.0%  (leftovers)
+    Saithe       0 to 1359 g        2   4.8%  (leftovers)
+    Saithe       1360 g and up      1  35.2%  C
+    (any other)  0 g and up         2     0%  (leftovers)
+
+    ORDERS
+    Order  Priority  Product           Whole weight   Chutes  First  Later  Missed
+    A             1  Cod H&G 2+ kg     2999 g and up  none       0%     0%   <0.1%
+    C             9  Saithe H&G 1+ kg  1352 g and up  1       35.2%     0%    0.1%
+    Shares are of the expected catch. First: the order has first call on these fish. Later: it gets
+    them once the orders ahead of it on the chute are filled. Missed: in its band, but sent elsewhere.
+
+    UNSERVED ORDERS
+    A (priority 1): Cod H&G 2+ kg for Aveiro
+      Displaced by C (priority 9), which got the last free chute.
+      This mix expects no fish in 3000 g and up, which is all that the step leaves of its band.
+
+    """
+  expect_overview(trip, expected)
+}
