@@ -229,9 +229,28 @@ test "the cards and labels match the settings, and have just the orders that fit
   expect labels == sheet(setup, "labels.txt").split_text(cut_line).map(label => plain_lines(label))
 }
 
-test "the overview matches the settings, and names each unserved order with its displacers" (
-  drawn: DrawnTrip,
-) {
+fn DrawnTrip.expects_fish(self, species: Str, low: Int, end: Int?) -> Bool {
+  @catches.any(part => {
+    species_names[part.species] == species
+      and low < part.limits.end()
+      and part.limits.lightest() < (end else part.limits.end())
+  })
+}
+
+// Returns what an unserved order is told if no chute could get it any of the expected catch.
+fn DrawnTrip.no_fish_line(self, order: Order) -> Text? {
+  step = @step else 1
+  (low, end) = (order.whole(order.low), order.end.map(trimmed => order.whole(trimmed)))
+  if not @expects_fish(order.species, low, end) { return "This mix expects no fish in its band." }
+  if order.too_narrow(step) is not none { return none }
+
+  (set_low, set_end) = ((low + step - 1) / step * step, end.map(grams => grams / step * step))
+  if @expects_fish(order.species, set_low, set_end) { return none }
+  left = if set_end is some(grams) { "{set_low} to {grams - 1} g" } else { "{set_low} g and up" }
+  "This mix expects no fish in {left}, which is all that the step leaves of its band."
+}
+
+fn expect_true_overview(drawn: DrawnTrip) {
   setup = drawn.setup(drawn.listed_orders())
   (rows, ranked) = (rows_of(setup), drawn.ranked_orders())
   graded = rows.filter(row => row.chute != drawn.chutes)
@@ -258,6 +277,7 @@ test "the overview matches the settings, and names each unserved order with its 
         "Displaced by the grader's step of {step} g: no range that it can be set to fits in {band}."
       )
 
+      if drawn.no_fish_line(order) is some(line) { ending.push(line) }
       continue
     }
 
@@ -278,11 +298,18 @@ test "the overview matches the settings, and names each unserved order with its 
       names = winners.map(winner => winner.with_priority()).join(" and ")
       ending.push("Displaced by {names}, which got the last free chute.")
     }
+
+    if drawn.no_fish_line(order) is some(line) { ending.push(line) }
   }
 
-  written = lines.filter(line => line != "This mix expects no fish in its band.")
   if ending.size == 1 { ending = ["Every order has a chute."] }
-  expect written.last_items(ending.size) == ending
+  expect lines.last_items(ending.size) == ending
+}
+
+test "the overview matches the settings, and names each unserved order with its displacers" (
+  drawn: DrawnTrip,
+) {
+  expect_true_overview(drawn)
 }
 
 // Returns the first gram of each step that the order splits.
@@ -368,4 +395,9 @@ fn ordinary_trip(edit rng: random.Rng) -> DrawnTrip {
 test "each urgent order does just as well on trips with ordinary grades" (seed: u64) {
   var rng = random.new(seed)
   expect_urgent_unharmed(DrawnTrip { ..ordinary_trip(edit rng), step: each(1, 50, 1000) })
+}
+
+test "each unserved order is told every cause, on ordinary trips with a coarse step" (seed: u64) {
+  var rng = random.new(seed)
+  expect_true_overview(DrawnTrip { ..ordinary_trip(edit rng), step: each(400, 1000) })
 }
