@@ -91,6 +91,11 @@ A band that holds no whole step can't have a chute, and its order is listed as u
     A (priority 1): Cod round 1010-1090 g for Aveiro
       Displaced by the grader's step of 50 g: no range that it can be set to fits in 1010 to 1089 g.
 
+If an unserved order's band holds a whole step, but the step cuts off all its expected fish, its
+entry ends with a line like this:
+
+      This mix expects no fish in 3000 g and up, which is all that the step leaves of its band.
+
 ## How chutes are given out
 
 Each band is converted to whole weights and narrowed to the step, and the overlaps are cut into

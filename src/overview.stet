@@ -94,6 +94,10 @@ fn explanation(setup: Setup, unserved: Unserved) -> Text {
 
   if setup.forecast.amount(order.species, order.whole_range()).is_zero() {
     text += "  This mix expects no fish in its band.\n"
+  } else if order.settable_range(setup.trip.step) is some(narrowed)
+      and setup.forecast.amount(order.species, narrowed).is_zero() {
+    text += "  This mix expects no fish in {range_text(narrowed)}, "
+      + "which is all that the step leaves of its band.\n"
   }
 
   text
