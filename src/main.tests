@@ -1734,3 +1734,45 @@ test "an unserved order is told when the step leaves it no expected fish" with s
     """
   expect_overview(trip, expected)
 }
+
+test "the direction marks in pasted text are left out" with scenarios {
+  trip = """
+    chutes 2
+    [species]
+    Cod | H&G | 66,7%
+    [orders]
+    \u{200e}A-1 | \u{202a}Aveiro\u{202c} | Cod | H&G | \u{202a}1-2,5 kg\u{202c} | 1
+    [mix winter]
+    Cod | 1-6 kg | 100%
+    """
+  expected = """
+    MIX winter, setup 29A4D0
+
+    GRADER SETTINGS
+    Species      Whole weight    Chute  Catch  Packed for
+    Cod          0 to 1499 g         2  10.0%  (leftovers)
+    Cod          1500 to 3748 g      1  45.0%  A-1
+    Cod          3749 g and up       2  45.0%  (leftovers)
+    (any other)  0 g and up          2     0%  (leftovers)
+
+    ORDERS
+    Order  Priority  Product           Whole weight    Chutes  First  Later  Missed
+    A-1           1  Cod H&G 1-2.5 kg  1500 to 3748 g  1       45.0%     0%      0%
+    Shares are of the expected catch. First: the order has first call on these fish. Later: it gets
+    them once the orders ahead of it on the chute are filled. Missed: in its band, but sent elsewhere.
+
+    Every order has a chute.
+
+    """
+  expect_overview(trip, expected)
+}
+
+test "a character that's refused is named" with scenarios {
+  with_tool(() => {
+    write_file("trip", short_trip.replace("Lima", "\u{202e}Lima\u{202c}"))
+    expect run_command("trip") == CommandResult {
+      exit_code: 1,
+      stderr: "chutes: trip:6: the line has a control character, U+202E\n",
+    }
+  })
+}
