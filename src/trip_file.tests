@@ -259,6 +259,30 @@ test "files that look the same are read the same, wherever an odd character is" 
   }
 }
 
+test "a pasted direction mark changes no name and no message, wherever it is" {
+  mark = each("\u{200e}", "\u{202a}", "\u{202c}")
+  file = each(stepped, "\u{feff}" + staged.replace("\n", "\r\n"), valid.replace("80%", "0.8"))
+  for (at, _) in unicode.char_indices("{file}\n") {
+    marked = "{file[..at]}{mark}{file[at..]}"
+    expect mistake_in(marked) == mistake_in(file)
+    if mistake_in(file) == "none" { expect read(marked) == read(file) }
+  }
+}
+
+test "every other character that's unsafe to print is refused by its code" {
+  for code in 0..=0x2fff {
+    c = Char.of(u32(code)) else continue
+    if not c.is_unsafe_to_print() or c is '\t' | '\n' | '\u{200e}' | '\u{202a}' | '\u{202c}' {
+      continue
+    }
+
+    mistake = mistake_in(valid.replace("Fisk", "Fi{c}sk"))
+    (message, digits) = mistake.cut_text(", U+")
+    expect (message, digits?.size) == ("6: the line has a control character", 4)
+    expect digits?.parse_digits(16) == code
+  }
+}
+
 test "a line that begins with # is a comment or a mistake, wherever it is and whatever follows" {
   lead = each("", " \t", "\u{a0}", "\u{feff}", "\u{200b} ")
   (gap, is_comment) = each((" ", true), ("\u{ad}\t", true), ("", false), ("\u{200b}", false))
