@@ -69,6 +69,9 @@ A comment is a whole line: # alone, or # and a space before its text. Any other 
 with # is a mistake, so no order's or species' name can begin with one. A # later in a line is
 ordinary text.
 
+The direction marks U+200E, U+202A and U+202C, which pasted text can have, are left out of all that's
+read, printed and saved. A control character that's refused is named by its code, as in `U+202E`.
+
 Under [species], a line is a mistake if it begins with `[` and isn't a heading. So is one that
 begins with `step`, `chutes` or `catch`, in any case, with no letter straight after, even if it has
 three columns. Any other one-column line there is a species, so a misspelled `setp 10 g` is one.

@@ -254,7 +254,9 @@ fn Reader.read_heading(edit self, heading: Str) {
 // An editor may start a new line at any of these, so an order after one doesn't look commented out.
 fn is_line_break(c: Char) -> Bool { c is '\n'..='\r' | '\u{85}' | '\u{2028}' | '\u{2029}' }
 
-fn control_character() -> BadLine { BadLine { message: "the line has a control character" } }
+fn control_character(c: Char) -> BadLine {
+  BadLine { message: "the line has a control character, U+{Int(c).hex(4).upper_ascii()}" }
+}
 
 fn Reader.read_line(edit self, raw_line: Str) {
   // A line that begins with # adds nothing, and only a comment passes without a word.
@@ -273,11 +275,16 @@ fn Reader.read_line(edit self, raw_line: Str) {
       fail BadLine { message: "a comment needs a space after its #" }
     }
 
-    if line.chars.any(c => is_line_break(c)) { fail control_character() }
+    if line.chars.first_where(c => is_line_break(c)) is some(found) {
+      fail control_character(found)
+    }
+
     return
   }
 
-  if line.chars.any(c => c.is_unsafe_to_print()) { fail control_character() }
+  if line.chars.first_where(c => c.is_unsafe_to_print()) is some(found) {
+    fail control_character(found)
+  }
 
   if seen.strip_prefix("[")?.strip_suffix("]") is some(heading) { return @read_heading(heading) }
 
@@ -293,9 +300,15 @@ fn Reader.read_line(edit self, raw_line: Str) {
 
 fn lacks(what: Str) -> Mistake { Mistake { line: none, message: "the file lacks {what}" } }
 
+// Pasted text often has these marks for left-to-right. The other direction marks are refused, since
+// they could make a line look different from how it's read.
+fn without_pasted_marks(text: Str) -> Text {
+  text.replace("\u{200e}", "").replace("\u{202a}", "").replace("\u{202c}", "")
+}
+
 pub fn read(text: Str) -> Trip {
   var reader = Reader {}
-  for index, line in text.trim_prefix("\u{feff}").lines() {
+  for index, line in without_pasted_marks(text).trim_prefix("\u{feff}").lines() {
     reader.read_line(line) catch e { fail Mistake { line: index + 1, message: e.message } }
   }
 

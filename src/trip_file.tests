@@ -180,9 +180,16 @@ test "a # alone is a comment, and one later in a line is ordinary text" {
 }
 
 test "a stray line break doesn't hide an order in a comment" {
-  line_break = each("\r", "\u{b}", "\u{c}", "\u{85}", "\u{2028}", "\u{2029}")
+  (line_break, code) = each(
+    ("\r", "000D"),
+    ("\u{b}", "000B"),
+    ("\u{c}", "000C"),
+    ("\u{85}", "0085"),
+    ("\u{2028}", "2028"),
+    ("\u{2029}", "2029"),
+  )
   hiding = valid.replace("comment.", "comment.{line_break}B | Vigo | blåkveite | H&G | 3+ kg | 1")
-  expect mistake_in(hiding) == "7: the line has a control character"
+  expect mistake_in(hiding) == "7: the line has a control character, U+{code}"
   expect read(valid.replace("comment.", "comment \u{200e}\u{1b} may have others.")) == read(valid)
 }
 
