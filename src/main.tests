@@ -1776,3 +1776,13 @@ test "a character that's refused is named" with scenarios {
     }
   })
 }
+
+test "a number of chutes that's too large is called that" with scenarios {
+  with_tool(() => {
+    write_file("trip", short_trip.replace("chutes 3", "chutes 99999999999999999999"))
+    expect run_command("trip") == CommandResult {
+      exit_code: 1,
+      stderr: "chutes: trip:1: the number of chutes is too large\n",
+    }
+  })
+}
