@@ -129,6 +129,31 @@ test "a step of any other size or unit is a mistake on its line" {
     == "2: the step has to be a whole number of grams from 1 to 1000, as in 'step 10 g'"
 }
 
+type ExtraDigits = Int where 0 <= it <= 40
+
+test "any number that's too large to read is called that, or is told its upper limit" (
+  extra: ExtraDigits,
+) {
+  huge = "9223372036854775808" + "0".repeat(extra)
+  (good, bad, told) = each(
+    ("chutes 4", "chutes {huge}", "too large"),
+    ("kg | 2", "kg | {huge}", "too large"),
+    ("step 10", "step {huge}", "to 1000,"),
+    ("80%", "{huge}%", "to 100%"),
+    ("60%", "{huge}%", "to 100%"),
+    ("1-2,5 kg", "1-{huge} kg", "to 1000 kg"),
+    ("1-4 kg", "1-{huge} kg", "to 1000 kg"),
+    ("2,5 t", "{huge} t", "to 100000 t"),
+    ("400 t", "{huge} t", "to 100000 t"),
+  )
+  expect mistake_in("step 10 g\n{staged}".replace(good, bad)).contains(told)
+}
+
+test "a count that's missing, negative or not whole isn't called too large" {
+  count = each("", "-99999999999999999999", "2,5")
+  expect mistake_in(valid.replace("chutes 4", "chutes {count}")).contains("has to be 2 or more")
+}
+
 test "a second step is a mistake, even if the first was 1 g" {
   twice = stepped.replace("chutes 4", "step {each(1, 10)} g\nchutes 4")
   expect mistake_in(twice) == "3: the step is given twice"
