@@ -16,6 +16,14 @@ fn read_scaled(text: Str, places: Int) -> Int? {
 
 pub fn read_whole_number(text: Str) -> Int? { read_scaled(text, 0) }
 
+// Whether this is a whole number that's too large to read.
+pub fn is_too_large(text: Str) -> Bool {
+  digits = text.trim()
+  not digits.is_empty()
+    and digits.bytes.all(byte => byte.is_digit())
+    and read_whole_number(digits) is none
+}
+
 // The sign is required, so that a yield of 0.67 isn't read as 0.67%.
 pub fn read_percent(text: Str) -> Percent? {
   Percent.of(try read_scaled(try text.strip_suffix("%"), 2))

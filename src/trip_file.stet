@@ -68,11 +68,19 @@ fn read_kilos(text: Str) -> Kilos {
 
 fn read_priority(text: Str) -> Priority {
   if notation.read_whole_number(as_seen(text)) is some(number) and number >= 1 { return number }
+  if notation.is_too_large(as_seen(text)) {
+    fail BadLine { message: "'{text}' isn't a priority, since it's too large" }
+  }
+
   fail BadLine { message: "'{text}' isn't a priority (a whole number, where 1 is the most urgent)" }
 }
 
 fn read_chute_count(text: Str) -> ChuteCount {
   if notation.read_whole_number(text) is some(number) and number >= 2 { return number }
+  if notation.is_too_large(text) {
+    fail BadLine { message: "the number of chutes is too large" }
+  }
+
   fail BadLine { message: "the number of chutes has to be 2 or more, counting the leftovers" }
 }
 
