@@ -199,6 +199,8 @@ Proved, for each setup that sheets are written from, counting just the open orde
   and stage.
 - Narrowing a band to the step gives the widest range inside it that the grader can be set to. That
   the order gets all of that range, when there are enough chutes, is only tested.
+- The steps that a band splits are exactly those that are only partly inside it, and there are none
+  if it holds no whole step. Leaving them out of the right priorities' aims is only tested.
 - Every fish that's sent to a chute is of the species, and trims into the grade, on each of that
   chute's labels.
 - A chute has the label of every order that accepts all its fish, and no other. The labels go by

@@ -42,6 +42,10 @@ pub spec fn is_on_steps(range: Range, step: Step) -> Bool {
   range.low % step == 0 and if range.end is some(end) { end % step == 0 } else { true }
 }
 
+spec fn is_one_step(range: Range, step: Step) -> Bool {
+  range.low % step == 0 and range.end is some(end) and end == range.low + step
+}
+
 // Whether a whole fish is inside the band once it's trimmed. Nothing is rounded.
 pub spec fn trims_into(grams: Int, yield: Int, band: Band) -> Bool {
   trimmed = grams * yield
@@ -84,6 +88,13 @@ pub fn Range.narrowed_to(self, step: Step) -> Range? {
 
 // Returns the steps that are only partly inside this range, or none if it holds no whole step.
 pub fn Range.split_steps(self, step: Step) -> List<Range> {
+  claim if @narrowed_to(step) is none { result.is_empty() }
+  claim every other: Range {
+    if @narrowed_to(step) is not none {
+      result.has(other) == (is_one_step(other, step) and @overlaps(other) and not @contains(other))
+    }
+  }
+
   narrowed = @narrowed_to(step) else return []
   var steps = List<Range>()
   if @low < narrowed.low {
