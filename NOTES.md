@@ -1,13 +1,10 @@
 # Notes
 
 ## Open questions
-- "Move each converted limit as little as you can" is read as "without breaking rule 2". So a limit
-  only moves into its band, even where the nearest multiple is outside. With `step 50 g`, 1010 to
-  1989 g is set as 1050 to 1949 g, since 1000 to 1999 g would mislabel fish at both ends. Is that
-  what was meant?
-- What should become of an order whose band holds no whole step, such as 1010 to 1089 g with
-  `step 50 g`? No chute can carry its label, by rule 2. For now the trip is still planned, and the
-  order is named as unserved, displaced by the step. It could be a mistake in the file instead.
+- Should an unserved order be told when all its expected fish are in steps that other orders split?
+  With `step 50 g`, a priority 1 order for cod of 1000 to 2009 g splits all of a priority 2 order's
+  2000 to 2049 g, so a priority 3 order gets the chute instead. For now the entry only names the
+  order that got the last free chute.
 
 ## Rules that must always hold
 1. Every whole-gram weight of every species goes to exactly one chute, counting the leftovers.
@@ -47,7 +44,8 @@ Rule 5 needn't hold over a whole trip.
 - An order whose band holds no whole step is displaced by the step alone, since no other order and
   no extra chute makes a difference to it. In a plan it stays open, and packs nothing.
 - Any other unserved order is displaced by each chute that takes a fish in its exact band, even one
-  that the step would have kept from it.
+  that the step would have kept from it. The orders that got the last free chute are named too, even
+  if that one chute wouldn't be enough to serve it.
 - A yield is the weight of the piece that's graded, as a share of the whole fish. For fillets that
   are graded singly, list the yield of one fillet.
 - Listed weights are whole grams, in g or kg, up to 1000 kg. Percentages have up to two decimals.
@@ -55,12 +53,14 @@ Rule 5 needn't hold over a whole trip.
 - Species that aren't listed go to the leftovers. The sheets call them `(any other)`, so listing a
   species by that name is a mistake.
 - The file is read as it looks: any kind of space is a space, and invisible characters don't count.
+  But only # begins a comment, and not a full-width one, and a blank Braille cell isn't a space.
 - Names are compared without regard to case or the spacing between words, and printed as first
   typed. No two orders or mixes may share a name, and a mix's name is one word of letters, digits,
   hyphens and underscores. Letters that look alike but are from two alphabets count as different.
 - A species and its yield are listed above the lines that use them.
 - A stray line break in a comment, such as a lone CR, is a mistake, since it could hide an order.
-- Only the first mistake in a file is reported, and nothing is saved.
+- Only the first mistake in a file is reported, and nothing is saved. Of several control characters
+  in a line, the first is named.
 - Chutes are numbered by species, as listed, and then by weight. No chute is used for a cut that
   helps nobody, so one may be unused while an order that needs two more is unserved.
 - Orders of one priority on a chute are filled as they're listed.
