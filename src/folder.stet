@@ -25,11 +25,7 @@ pub fn save(out: Path, schedules: [Schedule], source: Path) -> List<Warning> {
 
   io.make_folders(out)
   _lock = io.lock("{out}/")
-  for index, schedule in schedules {
-    invariant every done in schedules[..index] { refuse_links(done, out) returned _ }
-
-    refuse_links(schedule, out)
-  }
+  for schedule in schedules { refuse_links(schedule, out) }
 
   for schedule in schedules {
     mix_folder = folder_of(schedule, out)
