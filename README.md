@@ -69,8 +69,9 @@ A comment is a whole line: # alone, or # and a space before its text. Any other 
 with # is a mistake, so no order's or species' name can begin with one. A # later in a line is
 ordinary text.
 
-The direction marks U+200E, U+202A and U+202C, which pasted text can have, are left out of all that's
-read, printed and saved. A control character that's refused is named by its code, as in `U+202E`.
+The direction marks U+200E, U+202A and U+202C, which pasted text can have, are left out as the file
+is read, so they're never printed or saved. A control character that's refused is named by its code,
+as in `U+202E`.
 
 Under [species], a line is a mistake if it begins with `[` and isn't a heading. So is one that
 begins with `step`, `chutes` or `catch`, in any case, with no letter straight after, even if it has
@@ -136,7 +137,8 @@ An unserved order is displaced by the broader or overlapping grades that take it
 orders that got the last chute, which are those that would lose fish with one chute fewer.
 
 60 orders over 6 species take under 0.1 s for each mix. Overlapping orders for one species cost the
-most: with 12 chutes, 100 take about 3 s, and 200 about 30 s. More chutes or priorities take longer.
+most: with 12 chutes, 100 take about 3 s, and 200 about 30 s. More chutes or priorities take longer,
+and so do many split steps.
 
 ## Planning in stages
 
