@@ -17,7 +17,8 @@ weight of the catch, it plans the trip in stages, with a new setup each time an 
 | labels.txt | the cartons | a label text for each order on each chute |
 
 A mix that's planned in stages has these four in `stage-1`, `stage-2` and so on, and its plan in
-`plan.txt`. Saving a mix first removes its old sheets, plan and stages. Other files stay.
+`plan.txt`. Saving a mix first removes its old plan and sheets, staged or not, and then each stage
+folder that's empty. Other files stay.
 
 The output folder may be a link. But if the folder of any of this run's mixes is one, or anything in
 it with a stage folder's name is, nothing is saved or removed for any mix, and the run exits with 3:
@@ -63,7 +64,9 @@ It's UTF-8 text. [examples/barents.txt](examples/barents.txt) is a longer one.
     Redfish | 0,5-2 kg | 10%
 
 A band includes its lower limit and not its upper one. For "under 1 kg", write `0-1 kg`. A decimal
-comma is as good as a point.
+comma is as good as a point. A yield is the trimmed weight as a share of the whole fish. A mix's
+shares may add up to less than 100%, and the rest is other species, which go to the leftovers. More
+is a mistake.
 
 A comment is a whole line: # alone, or # and a space before its text. Any other line that begins
 with # is a mistake, so no order's or species' name can begin with one. A # later in a line is
@@ -90,7 +93,8 @@ carton is mislabeled. Where two grades meet between multiples, that step goes to
 Shares, plans and setup codes follow from the ranges as set. Labels keep the buyer's grade. In the
 ORDERS table, Whole weight is still the exact band, so Missed includes what the step cuts off.
 
-A band that holds no whole step can't have a chute, and its order is listed as unserved:
+A band that holds no whole step can't have a chute. Its order is listed as unserved, and in a plan
+it stays open and packs nothing:
 
     A (priority 1): Cod round 1010-1090 g for Aveiro
       Displaced by the grader's step of 50 g: no range that it can be set to fits in 1010 to 1089 g.
@@ -122,7 +126,8 @@ get a spare chute, and the printed shares and plans count every fish.
 
 A coarse step makes this cost more. With `step 1000 g`, each split step is a whole kilogram's range
 of fish. They count for nothing, so a less urgent order can get the chute while they go to the
-leftovers, even if they're all that an urgent order could have packed.
+leftovers, even if they're all that an urgent order could have packed. That order's entry among the
+unserved names what displaced it as usual, and doesn't mention the split.
 
 After the last priority, spare chutes take ordered fish that are unexpected or in split steps, and
 remaining ties go to the more urgent order, and then to the one listed first. So a less urgent order
@@ -159,10 +164,10 @@ any order has a quantity, every mix needs a catch.
 Both run from 1 kg to 100000 t, with no decimals in kg and three at most in t.
 
 A mix with a catch is planned in stages, and every quantity starts afresh in each mix. A stage's
-setup is chosen as above, as if the filled orders weren't listed. The catch comes in evenly, and
-each order packs its First share of it, times its yield. The stage ends the moment an order is
-filled or the catch is in, and none follows once the catch is in or every order is filled. Each
-stage gets an overview, and then comes the plan:
+setup is chosen as above, as if the filled orders weren't listed, and takes no account of the
+quantities. The catch comes in evenly, and each order packs its First share of it, times its yield.
+The stage ends the moment an order is filled or the catch is in, and none follows once the catch is
+in or every order is filled. Each stage gets an overview, and then comes the plan:
 
     PLAN winter, catch 100000 kg
 
