@@ -22,6 +22,12 @@ const short_trip = """
   Sei | 0-2 kg | 12%
   """
 
+// This follows each ORDERS table.
+const legend = """
+  Shares are of the expected catch. First: the order has first call on these fish. Later: it gets
+  them once the orders ahead of it on the chute are filled. Missed: in its band, but sent elsewhere.
+  """
+
 fn with_tool(scene: fn()) {
   scenarios.run(main, autostart: false, files: [("trip", short_trip)], scene)
 }
@@ -44,8 +50,7 @@ test "the overview has the settings, the orders and what displaced the unserved"
     C2            2  Cod H&G 1+ kg       2000 g and up   1, 2    32.0%  32.0%      0%
     S1            3  Sei H&G 400-800 g   500 to 999 g    none       0%     0%    3.0%
     C3            3  Cod H&G 1.5-2.5 kg  3000 to 4999 g  none       0%     0%   32.0%
-    Shares are of the expected catch. First: the order has first call on these fish. Later: it gets
-    them once the orders ahead of it on the chute are filled. Missed: in its band, but sent elsewhere.
+    {legend}
 
     UNSERVED ORDERS
     S1 (priority 3): Sei H&G 400-800 g for Lima
@@ -65,6 +70,18 @@ fn expect_overview(trip: Str, expected: Str) {
   with_tool(() => {
     write_file("trip", trip)
     expect run_command("trip") == CommandResult { stdout: expected }
+  })
+}
+
+// Expects the file to be refused with this message, and nothing to be saved.
+fn expect_mistake(trip: Str, message: Str) {
+  with_tool(() => {
+    write_file("trip", trip)
+    for command in ["trip", "trip -o out"] {
+      expect run_command(command) == CommandResult { exit_code: 1, stderr: "chutes: {message}\n" }
+    }
+
+    expect paths_in("out").is_empty()
   })
 }
 
@@ -95,8 +112,7 @@ test "a less urgent order doesn't shift fish from one urgent order to another" w
     A             1  Cod round 1-4 kg    1000 to 3999 g  1       60.0%     0%      0%
     B             1  Cod round 1+ kg     1000 g and up   1, 2    40.0%  60.0%      0%
     C             9  Cod round 1-1.1 kg  1000 to 1099 g  none       0%     0%    2.0%
-    Shares are of the expected catch. First: the order has first call on these fish. Later: it gets
-    them once the orders ahead of it on the chute are filled. Missed: in its band, but sent elsewhere.
+    {legend}
 
     UNSERVED ORDERS
     C (priority 9): Cod round 1-1.1 kg for Baltic
@@ -142,8 +158,7 @@ test "urgent orders that share fish get their cuts before a less urgent order ge
     B             1  Cod H&G 1-2 kg       1500 to 2998 g  1           0%  18.0%      0%
     C             1  Cod H&G 1-4 kg       1500 to 5997 g  1, 2        0%  54.0%      0%
     H             2  Haddock H&G 0.8+ kg  1121 g and up   none        0%     0%   21.4%
-    Shares are of the expected catch. First: the order has first call on these fish. Later: it gets
-    them once the orders ahead of it on the chute are filled. Missed: in its band, but sent elsewhere.
+    {legend}
 
     UNSERVED ORDERS
     H (priority 2): Haddock H&G 0.8+ kg for Baltic
@@ -183,8 +198,7 @@ test "a less urgent order doesn't break a tie between urgent ones" with scenario
     A             1  Cod round 1-5 kg   1000 to 4999 g  1       40.0%     0%      0%
     B             1  Ling round 1-5 kg  1000 to 4999 g  none       0%     0%   40.0%
     C             2  Ling round 1+ kg   1000 g and up   none       0%     0%   40.0%
-    Shares are of the expected catch. First: the order has first call on these fish. Later: it gets
-    them once the orders ahead of it on the chute are filled. Missed: in its band, but sent elsewhere.
+    {legend}
 
     UNSERVED ORDERS
     B (priority 1): Ling round 1-5 kg for Humber
@@ -221,8 +235,7 @@ test "a less urgent order may share fish at no cost to an urgent one" with scena
     Order  Priority  Product           Whole weight    Chutes  First  Later  Missed
     A             1  Cod round 4+ kg   4000 g and up   1       40.0%     0%      0%
     B             2  Cod round 3-6 kg  3000 to 5999 g  1          0%  40.0%   20.0%
-    Shares are of the expected catch. First: the order has first call on these fish. Later: it gets
-    them once the orders ahead of it on the chute are filled. Missed: in its band, but sent elsewhere.
+    {legend}
 
     Every order has a chute.
 
@@ -270,16 +283,20 @@ test "an order that the mix has no fish for says so" with scenarios {
   })
 }
 
-test "a mistake in the file exits with 1, and a missing file with 2" with scenarios {
-  with_tool(() => {
-    write_file("trip", short_trip.replace("Lima | Sei", "Lima | Hyse"))
-    expect run_command("trip") == CommandResult {
-      exit_code: 1,
-      stderr: "chutes: trip:6: 'Hyse' isn't listed under [species] above\n",
-    }
+test "a mistake in the file exits with 1" with scenarios {
+  (trip, message) = each(
+    (
+      short_trip.replace("Lima | Sei", "Lima | Hyse"),
+      "trip:6: 'Hyse' isn't listed under [species] above",
+    ),
+    ("", "trip: the file lacks the number of chutes at its top, as in 'chutes 6'"),
+  )
 
-    write_file("trip", "")
-    expect run_command("trip").stderr.starts_with("chutes: trip: the file lacks the number of")
+  expect_mistake(trip, message)
+}
+
+test "a wrong option or a missing file exits with 2" with scenarios {
+  with_tool(() => {
     expect run_command("trip --chutes 3").exit_code == 2
     expect run_command("x")
       == CommandResult { exit_code: 2, stderr: "chutes: \"x\": no such file or folder\n" }
@@ -303,40 +320,24 @@ const summer_trip = """
 
 test "an order or a species that's struck out with no space is a mistake" with scenarios {
   (good, bad, line) = each(("# B-2", "#B-2", 7), ("[orders]", "#Redfish\n[orders]", 5))
-  with_tool(() => {
-    write_file("trip", summer_trip.replace(good, bad))
-    expect run_command("trip -o out") == CommandResult {
-      exit_code: 1,
-      stderr: "chutes: trip:{line}: a comment needs a space after its #\n",
-    }
-
-    expect read_file("out/summer/labels.txt") is none
-  })
+  expect_mistake(summer_trip.replace(good, bad), "trip:{line}: a comment needs a space after its #")
 }
 
 test "a species listed as (any other) is refused, since its fish would get two chutes"
     with scenarios {
-  with_tool(() => {
-    write_file(
-      "trip",
-      """
-        chutes 2
-        [species]
-        (any other) | x | 50%
-        [orders]
-        A | Vigo | (any other) | x | 1-2 kg | 1
-        [mix winter]
-        (any other) | 1-5 kg | 50%
-        """,
-    )
-    expect run_command("trip -o out") == CommandResult {
-      exit_code: 1,
-      stderr: "chutes: trip:3: '(any other)' can't be listed, "
-        + "since the sheets use it for the species that aren't\n",
-    }
-
-    expect read_file("out/winter/settings.csv") is none
-  })
+  trip = """
+    chutes 2
+    [species]
+    (any other) | x | 50%
+    [orders]
+    A | Vigo | (any other) | x | 1-2 kg | 1
+    [mix winter]
+    (any other) | 1-5 kg | 50%
+    """
+  expect_mistake(
+    trip,
+    "trip:3: '(any other)' can't be listed, since the sheets use it for the species that aren't",
+  )
 }
 
 const sheet_names: List<Text> = ["overview.txt", "cards.txt", "labels.txt", "settings.csv"]
@@ -374,8 +375,7 @@ test "a dropped mix's sheets are warned about, and left as they are" with scenar
     Order  Priority  Product            Whole weight    Chutes  First  Later  Missed
     A-1           1  Cod H&G 1-4 kg     1500 to 5997 g  1       38.6%     0%      0%
     H-3           2  Haddock H&G 1+ kg  1429 g and up   2       31.4%     0%      0%
-    Shares are of the expected catch. First: the order has first call on these fish. Later: it gets
-    them once the orders ahead of it on the chute are filled. Missed: in its band, but sent elsewhere.
+    {legend}
 
     Every order has a chute.
 
@@ -405,8 +405,8 @@ const file_names: List<Text> = saved_names
 
 type FolderIndex = Int where 0 <= it <= 3
 type FileIndex = Int where 0 <= it <= 11
-type Step = save(first: FolderIndex, second: FolderIndex) | leave_file(FolderIndex, FileIndex)
-type Steps = List<Step> where it.size <= 6
+type Action = save(first: FolderIndex, second: FolderIndex) | leave_file(FolderIndex, FileIndex)
+type Actions = List<Action> where it.size <= 6
 
 fn contents_of(folder: Str) -> List<Text?> {
   file_names.map(file => read_file("out/{folder}/{file}"))
@@ -426,12 +426,12 @@ fn expect_save_to_warn(mixes: [Text]) {
   expect others.map(name => contents_of(name)) == before
 }
 
-test "after any saves, each sheet is this run's or is warned about and unchanged" (steps: Steps)
+test "after any saves, each sheet is this run's or is warned about and unchanged" (actions: Actions)
     with scenarios {
   with_tool(() => {
     write_file("out/labels.txt", "This isn't in a mix's folder.")
-    for step in steps + [:save(1, 1)] {
-      match step {
+    for action in actions + [:save(1, 1)] {
+      match action {
         :leave_file(folder, file) =>
           write_file("out/{folder_names[folder]}/{file_names[file]}", "x")
         :save(first, second) => {
@@ -655,8 +655,7 @@ test "each stage gets an overview, and the plan follows them" with scenarios {
     A-1           1  Cod H&G 1-2 kg      1500 to 2998 g  1       21.0%     0%      0%
     A-2           1  Cod H&G 2+ kg       2999 g and up   2       42.0%     0%      0%
     S-3           2  Saithe H&G 1.5+ kg  2000 g and up   none       0%     0%   18.8%
-    Shares are of the expected catch. First: the order has first call on these fish. Later: it gets
-    them once the orders ahead of it on the chute are filled. Missed: in its band, but sent elsewhere.
+    {legend}
 
     UNSERVED ORDERS
     S-3 (priority 2): Saithe H&G 1.5+ kg for Klipp
@@ -677,8 +676,7 @@ test "each stage gets an overview, and the plan follows them" with scenarios {
     Order  Priority  Product             Whole weight   Chutes  First  Later  Missed
     A-2           1  Cod H&G 2+ kg       2999 g and up  1       42.0%     0%      0%
     S-3           2  Saithe H&G 1.5+ kg  2000 g and up  2       18.8%     0%      0%
-    Shares are of the expected catch. First: the order has first call on these fish. Later: it gets
-    them once the orders ahead of it on the chute are filled. Missed: in its band, but sent elsewhere.
+    {legend}
 
     Every order has a chute.
 
@@ -696,8 +694,7 @@ test "each stage gets an overview, and the plan follows them" with scenarios {
     ORDERS
     Order  Priority  Product             Whole weight   Chutes  First  Later  Missed
     S-3           2  Saithe H&G 1.5+ kg  2000 g and up  1       18.8%     0%      0%
-    Shares are of the expected catch. First: the order has first call on these fish. Later: it gets
-    them once the orders ahead of it on the chute are filled. Missed: in its band, but sent elsewhere.
+    {legend}
 
     Every order has a chute.
 
@@ -795,8 +792,7 @@ test "a later label packs nothing until the first is filled" with scenarios {
     Order  Priority  Product           Whole weight    Chutes  First  Later  Missed
     A             1  Cod H&G 1-2 kg    2000 to 3999 g  1       40.0%     0%      0%
     B             2  Cod round 2-4 kg  2000 to 3999 g  1          0%  40.0%      0%
-    Shares are of the expected catch. First: the order has first call on these fish. Later: it gets
-    them once the orders ahead of it on the chute are filled. Missed: in its band, but sent elsewhere.
+    {legend}
 
     Every order has a chute.
 
@@ -813,8 +809,7 @@ test "a later label packs nothing until the first is filled" with scenarios {
     ORDERS
     Order  Priority  Product           Whole weight    Chutes  First  Later  Missed
     B             2  Cod round 2-4 kg  2000 to 3999 g  1       40.0%     0%      0%
-    Shares are of the expected catch. First: the order has first call on these fish. Later: it gets
-    them once the orders ahead of it on the chute are filled. Missed: in its band, but sent elsewhere.
+    {legend}
 
     Every order has a chute.
 
@@ -869,8 +864,7 @@ test "orders that are filled together end one stage, and the rest is leftovers" 
     Order  Priority  Product               Whole weight   Chutes  First  Later  Missed
     C             1  Cod H&G 1+ kg         2000 g and up  1       60.0%     0%      0%
     H             2  Haddock H&G 0.75+ kg  1000 g and up  2       30.0%     0%      0%
-    Shares are of the expected catch. First: the order has first call on these fish. Later: it gets
-    them once the orders ahead of it on the chute are filled. Missed: in its band, but sent elsewhere.
+    {legend}
 
     Every order has a chute.
 
@@ -923,8 +917,7 @@ test "no stage follows once the catch is in, and an order that's nearly filled i
     Order  Priority  Product             Whole weight   Chutes  First  Later  Missed
     C             1  Cod H&G 1.2+ kg     2000 g and up  1       50.0%     0%      0%
     S             2  Saithe H&G 1.5+ kg  2000 g and up  none       0%     0%   50.0%
-    Shares are of the expected catch. First: the order has first call on these fish. Later: it gets
-    them once the orders ahead of it on the chute are filled. Missed: in its band, but sent elsewhere.
+    {legend}
 
     UNSERVED ORDERS
     S (priority 2): Saithe H&G 1.5+ kg for Klipp
@@ -956,8 +949,7 @@ test "no stage follows once the catch is in, and an order that's nearly filled i
     Order  Priority  Product             Whole weight   Chutes  First  Later  Missed
     C             1  Cod H&G 1.2+ kg     2000 g and up  1       50.0%     0%      0%
     S             2  Saithe H&G 1.5+ kg  2000 g and up  none       0%     0%   50.0%
-    Shares are of the expected catch. First: the order has first call on these fish. Later: it gets
-    them once the orders ahead of it on the chute are filled. Missed: in its band, but sent elsewhere.
+    {legend}
 
     UNSERVED ORDERS
     S (priority 2): Saithe H&G 1.5+ kg for Klipp
@@ -1005,8 +997,7 @@ test "without quantities, only a mix that has a catch is staged" with scenarios 
     ORDERS
     Order  Priority  Product        Whole weight   Chutes  First  Later  Missed
     C             1  Cod H&G 1+ kg  1500 g and up  1       78.8%     0%      0%
-    Shares are of the expected catch. First: the order has first call on these fish. Later: it gets
-    them once the orders ahead of it on the chute are filled. Missed: in its band, but sent elsewhere.
+    {legend}
 
     Every order has a chute.
 
@@ -1023,8 +1014,7 @@ test "without quantities, only a mix that has a catch is staged" with scenarios 
     ORDERS
     Order  Priority  Product        Whole weight   Chutes  First  Later  Missed
     C             1  Cod H&G 1+ kg  1500 g and up  1       78.8%     0%      0%
-    Shares are of the expected catch. First: the order has first call on these fish. Later: it gets
-    them once the orders ahead of it on the chute are filled. Missed: in its band, but sent elsewhere.
+    {legend}
 
     Every order has a chute.
 
@@ -1058,10 +1048,7 @@ test "a missing catch, a second one or an unclear quantity is a mistake" with sc
     ),
   )
 
-  with_tool(() => {
-    write_file("trip", trip)
-    expect run_command("trip") == CommandResult { exit_code: 1, stderr: "chutes: {message}\n" }
-  })
+  expect_mistake(trip, message)
 }
 
 // Returns trips that have no stages, one and three. The buyer's name changes every setup code.
@@ -1212,8 +1199,7 @@ test "the settings are in the grader's steps, and the orders keep their exact ba
     Order  Priority  Product                Whole weight   Chutes  First  Later  Missed
     S-1           1  Saithe H&G 0.5-1.2 kg  676 to 1621 g  1       23.5%     0%    0.2%
     S-2           1  Saithe H&G 2.3+ kg     3109 g and up  2       34.8%     0%   <0.1%
-    Shares are of the expected catch. First: the order has first call on these fish. Later: it gets
-    them once the orders ahead of it on the chute are filled. Missed: in its band, but sent elsewhere.
+    {legend}
 
     Every order has a chute.
 
@@ -1253,8 +1239,7 @@ test "a displacing chute is named with its range as set" with scenarios {
     A-1           1  Cod J-cut 0.8-2.5 kg  1334 to 4166 g  1       49.0%     0%    0.6%
     H-3           2  Haddock H&G 0-800 g   0 to 1120 g     2       11.9%     0%    0.5%
     B-2           3  Cod J-cut 2-2.5 kg    3334 to 4166 g  none       0%     0%   14.6%
-    Shares are of the expected catch. First: the order has first call on these fish. Later: it gets
-    them once the orders ahead of it on the chute are filled. Missed: in its band, but sent elsewhere.
+    {legend}
 
     UNSERVED ORDERS
     B-2 (priority 3): Cod J-cut 2-2.5 kg for Humber
@@ -1291,8 +1276,7 @@ test "a step of 1 g moves nothing" with scenarios {
     Order  Priority  Product           Whole weight    Chutes  First  Later  Missed
     A-1           1  Cod H&G 1-2.5 kg  1500 to 3748 g  1       45.0%     0%      0%
     A-2           1  Cod H&G 2.5+ kg   3749 g and up   2       45.0%     0%      0%
-    Shares are of the expected catch. First: the order has first call on these fish. Later: it gets
-    them once the orders ahead of it on the chute are filled. Missed: in its band, but sent elsewhere.
+    {legend}
 
     Every order has a chute.
 
@@ -1325,8 +1309,7 @@ test "a step of 1000 g leaves a band just the kilograms that are all in it" with
     ORDERS
     Order  Priority  Product             Whole weight    Chutes  First  Later  Missed
     A-1           1  Cod H&G 2.5-3.5 kg  3749 to 5247 g  1       20.0%     0%   10.0%
-    Shares are of the expected catch. First: the order has first call on these fish. Later: it gets
-    them once the orders ahead of it on the chute are filled. Missed: in its band, but sent elsewhere.
+    {legend}
 
     Every order has a chute.
 
@@ -1342,10 +1325,7 @@ test "a step out of range, or a second one, is a mistake on its line" with scena
     ("step 50 g\nchutes 3\nstep 50 g", "trip:3: the step is given twice"),
   )
 
-  with_tool(() => {
-    write_file("trip", short_trip.replace("chutes 3", top))
-    expect run_command("trip") == CommandResult { exit_code: 1, stderr: "chutes: {message}\n" }
-  })
+  expect_mistake(short_trip.replace("chutes 3", top), message)
 }
 
 test "every stage is set in steps, and the plan follows from the ranges as set" with scenarios {
@@ -1381,8 +1361,7 @@ test "every stage is set in steps, and the plan follows from the ranges as set" 
     A-1           1  Cod J-cut 0.5-1.5 kg  834 to 2499 g   1       28.9%     0%    0.3%
     A-2           1  Cod J-cut 1.5-2.5 kg  2500 to 4166 g  2       28.9%     0%    0.3%
     S-3           2  Saithe H&G 1.5+ kg    2028 g and up   none       0%     0%   18.6%
-    Shares are of the expected catch. First: the order has first call on these fish. Later: it gets
-    them once the orders ahead of it on the chute are filled. Missed: in its band, but sent elsewhere.
+    {legend}
 
     UNSERVED ORDERS
     S-3 (priority 2): Saithe H&G 1.5+ kg for Klipp
@@ -1404,8 +1383,7 @@ test "every stage is set in steps, and the plan follows from the ranges as set" 
     Order  Priority  Product               Whole weight    Chutes  First  Later  Missed
     A-2           1  Cod J-cut 1.5-2.5 kg  2500 to 4166 g  1       28.9%     0%    0.3%
     S-3           2  Saithe H&G 1.5+ kg    2028 g and up   2       18.4%     0%    0.1%
-    Shares are of the expected catch. First: the order has first call on these fish. Later: it gets
-    them once the orders ahead of it on the chute are filled. Missed: in its band, but sent elsewhere.
+    {legend}
 
     Every order has a chute.
 
@@ -1424,8 +1402,7 @@ test "every stage is set in steps, and the plan follows from the ranges as set" 
     ORDERS
     Order  Priority  Product               Whole weight    Chutes  First  Later  Missed
     A-2           1  Cod J-cut 1.5-2.5 kg  2500 to 4166 g  1       28.9%     0%    0.3%
-    Shares are of the expected catch. First: the order has first call on these fish. Later: it gets
-    them once the orders ahead of it on the chute are filled. Missed: in its band, but sent elsewhere.
+    {legend}
 
     Every order has a chute.
 
@@ -1531,8 +1508,7 @@ test "a split step wins no chute from another order, but may get a spare one" wi
     B             1  Cod H&G 2.5+ kg   3749 g and up   2       27.0%     0%   <0.1%
     C             2  Cod H&G 1+ kg     1500 g and up   1, 2       0%  53.9%    0.1%
     D             3  Saithe H&G 1+ kg  1352 g and up   3       36.4%     0%    0.1%
-    Shares are of the expected catch. First: the order has first call on these fish. Later: it gets
-    them once the orders ahead of it on the chute are filled. Missed: in its band, but sent elsewhere.
+    {legend}
 
     Every order has a chute.
 
@@ -1553,8 +1529,7 @@ test "a split step wins no chute from another order, but may get a spare one" wi
     A             1  Cod H&G 1-2.5 kg  1500 to 3748 g  1        26.9%     0%    0.1%
     B             1  Cod H&G 2.5+ kg   3749 g and up   3        27.0%     0%   <0.1%
     C             2  Cod H&G 1+ kg     1500 g and up   1, 2, 3   0.1%  53.9%      0%
-    Shares are of the expected catch. First: the order has first call on these fish. Later: it gets
-    them once the orders ahead of it on the chute are filled. Missed: in its band, but sent elsewhere.
+    {legend}
 
     Every order has a chute.
 
@@ -1612,8 +1587,7 @@ test "a split step is split for every less urgent priority too" with scenarios {
     C             2  Cod H&G 1+ kg     1500 g and up   1, 2    27.0%  26.4%    0.6%
     B             3  Cod H&G 2.5+ kg   3749 g and up   2          0%  27.0%   <0.1%
     D             4  Saithe H&G 1+ kg  1352 g and up   3       36.0%     0%    0.5%
-    Shares are of the expected catch. First: the order has first call on these fish. Later: it gets
-    them once the orders ahead of it on the chute are filled. Missed: in its band, but sent elsewhere.
+    {legend}
 
     Every order has a chute.
 
@@ -1655,8 +1629,7 @@ test "a split step still counts for an order more urgent than those that split i
     A             2  Cod H&G 1-2.5 kg  1500 to 3748 g  1           0%  26.4%    0.6%
     B             2  Cod H&G 2.5+ kg   3749 g and up   3           0%  27.0%   <0.1%
     D             3  Saithe H&G 1+ kg  1352 g and up   none        0%     0%   36.5%
-    Shares are of the expected catch. First: the order has first call on these fish. Later: it gets
-    them once the orders ahead of it on the chute are filled. Missed: in its band, but sent elsewhere.
+    {legend}
 
     UNSERVED ORDERS
     D (priority 3): Saithe H&G 1+ kg for Klipp
@@ -1689,10 +1662,7 @@ test "a step or a broken heading under [species] is a mistake, and not a species
     [mix summer]
     Cod | 1-3 kg | 100%
     """
-  with_tool(() => {
-    write_file("trip", trip)
-    expect run_command("trip") == CommandResult { exit_code: 1, stderr: "chutes: {message}\n" }
-  })
+  expect_mistake(trip, message)
 }
 
 test "an unserved order is told when the step leaves it no expected fish" with scenarios {
@@ -1723,8 +1693,7 @@ test "an unserved order is told when the step leaves it no expected fish" with s
     Order  Priority  Product           Whole weight   Chutes  First  Later  Missed
     A             1  Cod H&G 2+ kg     2999 g and up  none       0%     0%   <0.1%
     C             9  Saithe H&G 1+ kg  1352 g and up  1       35.2%     0%    0.1%
-    Shares are of the expected catch. First: the order has first call on these fish. Later: it gets
-    them once the orders ahead of it on the chute are filled. Missed: in its band, but sent elsewhere.
+    {legend}
 
     UNSERVED ORDERS
     A (priority 1): Cod H&G 2+ kg for Aveiro
@@ -1758,8 +1727,7 @@ test "the direction marks in pasted text are left out" with scenarios {
     ORDERS
     Order  Priority  Product           Whole weight    Chutes  First  Later  Missed
     A-1           1  Cod H&G 1-2.5 kg  1500 to 3748 g  1       45.0%     0%      0%
-    Shares are of the expected catch. First: the order has first call on these fish. Later: it gets
-    them once the orders ahead of it on the chute are filled. Missed: in its band, but sent elsewhere.
+    {legend}
 
     Every order has a chute.
 
@@ -1768,21 +1736,11 @@ test "the direction marks in pasted text are left out" with scenarios {
 }
 
 test "a character that's refused is named" with scenarios {
-  with_tool(() => {
-    write_file("trip", short_trip.replace("Lima", "\u{202e}Lima\u{202c}"))
-    expect run_command("trip") == CommandResult {
-      exit_code: 1,
-      stderr: "chutes: trip:6: the line has a control character, U+202E\n",
-    }
-  })
+  trip = short_trip.replace("Lima", "\u{202e}Lima\u{202c}")
+  expect_mistake(trip, "trip:6: the line has a control character, U+202E")
 }
 
 test "a number of chutes that's too large is called that" with scenarios {
-  with_tool(() => {
-    write_file("trip", short_trip.replace("chutes 3", "chutes 99999999999999999999"))
-    expect run_command("trip") == CommandResult {
-      exit_code: 1,
-      stderr: "chutes: trip:1: the number of chutes is too large\n",
-    }
-  })
+  trip = short_trip.replace("chutes 3", "chutes 99999999999999999999")
+  expect_mistake(trip, "trip:1: the number of chutes is too large")
 }
