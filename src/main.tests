@@ -1,13 +1,9 @@
-// These tests run the real main on a simulated machine.
-import file_details
-import io
-import tasks
-import server/scenarios {
-  CommandResult, check_concurrent, main_host, read_file, run_command, write_file,
-}
+// Runs the real main on a simulated machine. The tests in scenes/ share these trips and helpers,
+// and have a file for each subject.
+import server/scenarios { CommandResult, main_host, read_file, run_command, write_file }
 
 // Cod has two chutes' worth of orders, and there's only one more chute for the rest.
-const short_trip = """
+pub const short_trip = """
   chutes 3
   [species]
   Cod | H&G | 50%
@@ -22,14 +18,97 @@ const short_trip = """
   Sei | 0-2 kg | 12%
   """
 
+pub const summer_trip = """
+  chutes 3
+  [species]
+  Cod | H&G | 66,7%
+  Haddock | H&G | 70%
+  [orders]
+  A-1 | Aveiro | Cod | H&G | 1-4 kg | 1
+  # B-2 | Humber | Cod | H&G | 4+ kg | 1
+  H-3 | Baltic | Haddock | H&G | 1+ kg | 2
+  [mix summer]
+  Cod | 1-8 kg | 60%
+  Haddock | 1-3 kg | 40%
+  """
+
+pub const staged_trip = """
+  chutes 3
+  [species]
+  Cod | H&G | 66,7%
+  Saithe | H&G | 75%
+  [orders]
+  A-1 | Aveiro | Cod | H&G | 1-2 kg | 1 | 10 t
+  A-2 | Aveiro | Cod | H&G | 2+ kg | 1 | 24,5 t
+  S-3 | Klipp | Saithe | H&G | 1,5+ kg | 2 | 12000 kg
+  [mix winter]
+  catch 100 t
+  Cod | 1-6 kg | 70%
+  Saithe | 1-5 kg | 25%
+  """
+
 // This follows each ORDERS table.
-const legend = """
+pub const legend = """
   Shares are of the expected catch. First: the order has first call on these fish. Later: it gets
   them once the orders ahead of it on the chute are filled. Missed: in its band, but sent elsewhere.
   """
 
-fn with_tool(scene: fn()) {
+pub const sheet_names: List<Text> = ["overview.txt", "cards.txt", "labels.txt", "settings.csv"]
+
+pub fn with_tool(scene: fn()) {
   scenarios.run(main, autostart: false, files: [("trip", short_trip)], scene)
+}
+
+fn expect_overview(trip: Str, expected: Str) {
+  with_tool(() => {
+    write_file("trip", trip)
+    expect run_command("trip") == CommandResult { stdout: expected }
+  })
+}
+
+// Expects the file to be refused with this message, and nothing to be saved.
+fn expect_mistake(trip: Str, message: Str) {
+  with_tool(() => {
+    write_file("trip", trip)
+    for command in ["trip", "trip -o out"] {
+      expect run_command(command) == CommandResult { exit_code: 1, stderr: "chutes: {message}\n" }
+    }
+
+    expect paths_in("out").is_empty()
+  })
+}
+
+pub fn old_sheets_in(folder: Str) -> Text {
+  "chutes: {folder} has sheets that this run didn't write\n"
+}
+
+pub fn saved(path: Str) -> Text {
+  read_file("out/winter/{path}") else panic("{path} was saved")
+}
+
+// Returns the paths of all that is in a folder, at any depth. Those of folders end in a slash.
+pub fn paths_in(folder: Str) -> List<Text> {
+  var paths = List<Text>()
+  main_host().edit_disk(disk => {
+    for path, _ in disk.files {
+      if path.strip_prefix("{folder}/") is some(rest) { paths.push(rest) }
+    }
+
+    for path, _ in disk.folders {
+      if path.strip_prefix("{folder}/") is some(rest) { paths.push("{rest}/") }
+    }
+  })
+
+  paths.sorted()
+}
+
+// A save that's cut short may leave a hidden draft, which isn't a sheet.
+pub fn sheets_in(folder: Str) -> List<(Text, Text?)> {
+  paths = paths_in(folder).filter(path => {
+    path == "plan.txt" or sheet_names.any(name => path.cut_last('/').1 == name or path == name)
+  })
+
+  paths.map(path => (path, read_file("{folder}/{path}")))
 }
 
 test "the overview has the settings, the orders and what displaced the unserved" with scenarios {
@@ -63,25 +142,6 @@ test "the overview has the settings, the orders and what displaced the unserved"
     """
   with_tool(() => {
     expect run_command("trip") == CommandResult { stdout: expected }
-  })
-}
-
-fn expect_overview(trip: Str, expected: Str) {
-  with_tool(() => {
-    write_file("trip", trip)
-    expect run_command("trip") == CommandResult { stdout: expected }
-  })
-}
-
-// Expects the file to be refused with this message, and nothing to be saved.
-fn expect_mistake(trip: Str, message: Str) {
-  with_tool(() => {
-    write_file("trip", trip)
-    for command in ["trip", "trip -o out"] {
-      expect run_command(command) == CommandResult { exit_code: 1, stderr: "chutes: {message}\n" }
-    }
-
-    expect paths_in("out").is_empty()
   })
 }
 
@@ -304,20 +364,6 @@ test "a wrong option or a missing file exits with 2" with scenarios {
   })
 }
 
-const summer_trip = """
-  chutes 3
-  [species]
-  Cod | H&G | 66,7%
-  Haddock | H&G | 70%
-  [orders]
-  A-1 | Aveiro | Cod | H&G | 1-4 kg | 1
-  # B-2 | Humber | Cod | H&G | 4+ kg | 1
-  H-3 | Baltic | Haddock | H&G | 1+ kg | 2
-  [mix summer]
-  Cod | 1-8 kg | 60%
-  Haddock | 1-3 kg | 40%
-  """
-
 test "an order or a species that's struck out with no space is a mistake" with scenarios {
   (good, bad, line) = each(("# B-2", "#B-2", 7), ("[orders]", "#Redfish\n[orders]", 5))
   expect_mistake(summer_trip.replace(good, bad), "trip:{line}: a comment needs a space after its #")
@@ -339,304 +385,6 @@ test "a species listed as (any other) is refused, since its fish would get two c
     "trip:3: '(any other)' can't be listed, since the sheets use it for the species that aren't",
   )
 }
-
-const sheet_names: List<Text> = ["overview.txt", "cards.txt", "labels.txt", "settings.csv"]
-
-test "each mix gets a folder with its own sheets" with scenarios {
-  with_tool(() => {
-    write_file("trip", short_trip + "\n[mix høst]\nSei | 0-2 kg | 100%\n")
-    result = run_command("trip --out out")
-    expect result == run_command("trip")
-    expect result.stdout.starts_with(read_file("out/winter/overview.txt") else "missing")
-    for name in sheet_names {
-      expect read_file("out/winter/{name}")?.contains("B02C89") == true
-      expect read_file("out/høst/{name}")?.contains("B02C89") == false
-    }
-
-    expect read_file("out/høst/settings.csv")?.contains("\nSei,500,999,2,") == true
-  })
-}
-
-test "a dropped mix's sheets are warned about, and left as they are" with scenarios {
-  old_labels = "Humber\nOrder B-2\nCod, H&G\nGrade 4+ kg\nChute 2, setup 979B7F\n"
-  expected = """
-    MIX summer, setup A41363
-
-    GRADER SETTINGS
-    Species      Whole weight    Chute  Catch  Packed for
-    Cod          0 to 1499 g         3   4.3%  (leftovers)
-    Cod          1500 to 5997 g      1  38.6%  A-1
-    Cod          5998 g and up       3  17.2%  (leftovers)
-    Haddock      0 to 1428 g         3   8.6%  (leftovers)
-    Haddock      1429 g and up       2  31.4%  H-3
-    (any other)  0 g and up          3     0%  (leftovers)
-
-    ORDERS
-    Order  Priority  Product            Whole weight    Chutes  First  Later  Missed
-    A-1           1  Cod H&G 1-4 kg     1500 to 5997 g  1       38.6%     0%      0%
-    H-3           2  Haddock H&G 1+ kg  1429 g and up   2       31.4%     0%      0%
-    {legend}
-
-    Every order has a chute.
-
-    """
-  with_tool(() => {
-    write_file("trip", summer_trip)
-    write_file("sheets/winter/labels.txt", old_labels)
-    expect run_command("trip --out sheets") == CommandResult {
-      stdout: expected,
-      stderr: "chutes: sheets/winter has sheets that this run didn't write\n",
-    }
-
-    expect read_file("sheets/winter/labels.txt") == old_labels
-  })
-}
-
-fn old_sheets_in(folder: Str) -> Text { "chutes: {folder} has sheets that this run didn't write\n" }
-
-// In order of their names.
-const folder_names: List<Text> = ["Winter", "høst", "winter", "winter-2"]
-
-const saved_names: List<Text> =
-  sheet_names + ["plan.txt", "stage-1/cards.txt", "stage-10/settings.csv"]
-
-const file_names: List<Text> = saved_names
-  + ["notes.txt", "labels.txt.bak", "old/labels.txt", "stage-1/plan.txt", "stage-01/cards.txt"]
-
-type FolderIndex = Int where 0 <= it <= 3
-type FileIndex = Int where 0 <= it <= 11
-type Action = save(first: FolderIndex, second: FolderIndex) | leave_file(FolderIndex, FileIndex)
-type Actions = List<Action> where it.size <= 6
-
-fn contents_of(folder: Str) -> List<Text?> {
-  file_names.map(file => read_file("out/{folder}/{file}"))
-}
-
-fn expect_save_to_warn(mixes: [Text]) {
-  others = folder_names.filter(name => not mixes.has(name))
-  before = others.map(name => contents_of(name))
-  stale = others.filter(name => saved_names.any(file => read_file("out/{name}/{file}") is not none))
-  catches = mixes.map(name => "[mix {name}]\nCod | 1-6 kg | 80%\n").join("")
-  write_file("trip", short_trip.cut_text("[mix").0 + catches)
-  expect run_command("trip -o out") == CommandResult {
-    stdout: run_command("trip").stdout,
-    stderr: stale.map(name => old_sheets_in("out/{name}")).join(""),
-  }
-
-  expect others.map(name => contents_of(name)) == before
-}
-
-test "after any saves, each sheet is this run's or is warned about and unchanged" (actions: Actions)
-    with scenarios {
-  with_tool(() => {
-    write_file("out/labels.txt", "This isn't in a mix's folder.")
-    for action in actions + [:save(1, 1)] {
-      match action {
-        :leave_file(folder, file) =>
-          write_file("out/{folder_names[folder]}/{file_names[file]}", "x")
-        :save(first, second) => {
-          var mixes: List<Text> = [folder_names[first], folder_names[second]]
-          mixes.dedup_by(name => name.lower_ascii())
-          expect_save_to_warn(mixes)
-        }
-      }
-    }
-  })
-}
-
-test "a dropped mix's plan or stages are warned about once, and left as they are" with scenarios {
-  paths: List<Text> = each(["plan.txt"], ["stage-2/labels.txt"], saved_names)
-  with_tool(() => {
-    for path in paths { write_file("out/autumn/{path}", "old") }
-    for path in ["stage-1", "stage-2/notes.txt", "plan.txt/page"] {
-      write_file("out/spring/{path}", "x")
-    }
-
-    before = paths_in("out/autumn")
-    expect run_command("trip -o out").stderr == old_sheets_in("out/autumn")
-    expect paths_in("out/autumn") == before
-    expect paths.all(path => read_file("out/autumn/{path}") == "old")
-  })
-}
-
-test "a folder that's written under another spelling isn't warned about" with scenarios {
-  with_tool(() => {
-    main_host().edit_disk(disk => { disk.ignores_case = true })
-    write_file("out/WINTER/labels.txt", "old")
-    expect run_command("trip -o out").stderr == ""
-    expect read_file("out/WINTER/labels.txt")?.contains("B02C89") == true
-  })
-}
-
-test "a warning is one line, and a folder with a sheet's name isn't a sheet" with scenarios {
-  with_tool(() => {
-    for path in ["last year/cards.txt", "two\nlines/cards.txt", "scans/labels.txt/page"] {
-      write_file("out/{path}", "x")
-    }
-
-    expect run_command("trip -o out/").stderr
-      == old_sheets_in("out/last year") + old_sheets_in(`out/two\x0alines`)
-  })
-}
-
-test "a folder that can't be looked into is warned of, and hides no other" with scenarios {
-  with_tool(() => {
-    for name in ["autumn", "spring"] { write_file("out/{name}/overview.txt", "old") }
-    main_host().edit_disk(disk => { disk.denied = ["out/autumn/overview.txt"] })
-    expect run_command("trip -o out") == CommandResult {
-      stdout: run_command("trip").stdout,
-      stderr: "chutes: couldn't look through out for old sheets: "
-        + "\"out/autumn/overview.txt\": access is denied\n"
-        + old_sheets_in("out/spring"),
-    }
-  })
-}
-
-test "an output folder that can't be looked through is warned of instead" with scenarios {
-  with_tool(() => {
-    write_file("out/autumn/overview.txt", "old")
-    main_host().edit_disk(disk => { disk.denied = ["out/autumn"] })
-    expect run_command("trip -o out") == CommandResult {
-      stdout: run_command("trip").stdout,
-      stderr: "chutes: couldn't look through out for old sheets: \"out\": access is denied\n",
-    }
-  })
-}
-
-test "whatever fails, old sheets are unchanged, and only a save that succeeds warns"
-    with scenarios {
-  with_tool(() => {
-    write_file("out/autumn/labels.txt", "old")
-    var result = CommandResult {}
-    simulate(() => { result = run_command("trip -o out") })
-
-    expect read_file("out/autumn/labels.txt") == "old"
-    if result.exit_code == 0 {
-      expect result.stderr == old_sheets_in("out/autumn")
-        or result.stderr.starts_with("chutes: couldn't look through out for old sheets: ")
-    } else {
-      expect not result.stderr.contains("didn't write")
-    }
-  })
-}
-
-test "the foreman's file is never replaced, and a failed save exits with 3" with scenarios {
-  with_tool(() => {
-    expect run_command("trip -o out").exit_code == 0
-    write_file("out/winter/labels.txt", short_trip)
-    expect run_command("out/winter/labels.txt -o out") == CommandResult {
-      exit_code: 3,
-      stderr: "chutes: the sheets weren't all saved: one would replace out/winter/labels.txt\n",
-    }
-
-    expect read_file("out/winter/labels.txt") == short_trip
-    expect run_command("trip -o trip").exit_code == 3
-  })
-}
-
-// Returns the paths of all that is in a folder, at any depth. Those of folders end in a slash.
-fn paths_in(folder: Str) -> List<Text> {
-  var paths = List<Text>()
-  main_host().edit_disk(disk => {
-    for path, _ in disk.files {
-      if path.strip_prefix("{folder}/") is some(rest) { paths.push(rest) }
-    }
-
-    for path, _ in disk.folders {
-      if path.strip_prefix("{folder}/") is some(rest) { paths.push("{rest}/") }
-    }
-  })
-
-  paths.sorted()
-}
-
-test "saving removes an earlier plan and its stages, and nothing else" with scenarios {
-  old_sheets: List<Text> = ["plan.txt", "stage-3/labels.txt", "stage-12/cards.txt"]
-    + sheet_names.map(name => "stage-1/{name}")
-  others: List<Text> = [
-    "notes.txt", "stage-2", "stage-3/notes.txt", "stage-3/plan.txt", "stage-3/old/cards.txt",
-    "stage-0/cards.txt", "stage-01/cards.txt", "stage-1-old/cards.txt", "stage-/cards.txt",
-    "Stage-4/cards.txt",
-  ]
-
-  with_tool(() => {
-    for path in old_sheets + others { write_file("out/winter/{path}", "old") }
-    expect run_command("trip -o out") == run_command("trip")
-    paths = paths_in("out/winter")
-    expect paths.filter(path => not path.ends_with("/")) == (others + sheet_names).sorted()
-    expect not paths.has("stage-1/") and not paths.has("stage-12/") and paths.has("stage-3/")
-    expect others.all(path => read_file("out/winter/{path}") == "old")
-  })
-}
-
-test "a stage under another spelling is removed from a disk that ignores case" with scenarios {
-  with_tool(() => {
-    main_host().edit_disk(disk => { disk.ignores_case = true })
-    write_file("out/winter/STAGE-4/Cards.txt", "old")
-    expect run_command("trip -o out").exit_code == 0
-    expect paths_in("out/winter") == sheet_names.sorted()
-  })
-}
-
-test "the foreman's file stays if it only has the name of an old sheet" with scenarios {
-  source = "out/winter/{each("plan.txt", "stage-2/cards.txt")}"
-  with_tool(() => {
-    write_file("out/winter/stage-2/labels.txt", "old")
-    write_file(source, short_trip)
-    expect run_command("{source} -o out") == run_command("trip")
-    expect read_file(source) == short_trip
-    expect read_file("out/winter/stage-2/labels.txt") is none
-  })
-}
-
-test "whatever fails, a folder never has sheets from two setups" with scenarios {
-  with_tool(() => {
-    expect run_command("trip -o out").exit_code == 0
-    write_file("trip", short_trip.replace("chutes 3", "chutes 4"))
-    var exit_code = 0
-    simulate(() => { exit_code = run_command("trip -o out").exit_code })
-
-    left = sheet_names.filter_map(name => read_file("out/winter/{name}"))
-    old_sheets = left.count(text => text.contains("B02C89"))
-    expect old_sheets == 0 or old_sheets == left.size
-    if exit_code == 0 { expect (left.size, old_sheets) == (4, 0) }
-  })
-}
-
-test "two runs at once act as if one ran after the other" with scenarios {
-  with_tool(() => {
-    write_file("other", short_trip.replace("chutes 3", "chutes 4"))
-    check_concurrent("trip -o out", "other -o out")
-  })
-}
-
-test "of two runs at once with different mixes, the later warns of the other's" with scenarios {
-  with_tool(() => {
-    write_file("other", summer_trip)
-    var warnings = List<Text>()
-    simulate(only: [], () => {
-      warnings = tasks.map(["trip", "other"], file => run_command("{file} -o out").stderr)
-    })
-
-    expect warnings == ["", old_sheets_in("out/winter")]
-      or warnings == [old_sheets_in("out/summer"), ""]
-  })
-}
-
-const staged_trip = """
-  chutes 3
-  [species]
-  Cod | H&G | 66,7%
-  Saithe | H&G | 75%
-  [orders]
-  A-1 | Aveiro | Cod | H&G | 1-2 kg | 1 | 10 t
-  A-2 | Aveiro | Cod | H&G | 2+ kg | 1 | 24,5 t
-  S-3 | Klipp | Saithe | H&G | 1,5+ kg | 2 | 12000 kg
-  [mix winter]
-  catch 100 t
-  Cod | 1-6 kg | 70%
-  Saithe | 1-5 kg | 25%
-  """
 
 test "each stage gets an overview, and the plan follows them" with scenarios {
   expected = """
@@ -715,54 +463,6 @@ test "each stage gets an overview, and the plan follows them" with scenarios {
 
     """
   expect_overview(staged_trip, expected)
-}
-
-fn stage_paths(stages: Int) -> List<Text> {
-  var paths: List<Text> = ["plan.txt"]
-  for number in 1..=stages {
-    paths += ["stage-{number}/"] + sheet_names.map(name => "stage-{number}/{name}")
-  }
-
-  paths.sorted()
-}
-
-fn saved(path: Str) -> Text {
-  read_file("out/winter/{path}") else panic("{path} was saved")
-}
-
-test "a staged mix's folder has the plan as printed, and each stage's four sheets" with scenarios {
-  with_tool(() => {
-    write_file("trip", staged_trip)
-    result = run_command("trip -o out")
-    expect result == run_command("trip")
-    expect paths_in("out/winter") == stage_paths(3)
-    overviews = [1, 2, 3].map(number => saved("stage-{number}/overview.txt"))
-    expect result.stdout == (overviews + [saved("plan.txt")]).join("\n\n")
-
-    // Stage 2 has the sheets of a trip that has no A-1 and isn't planned in stages.
-    second = sheet_names.map(name => saved("stage-2/{name}"))
-    plain = staged_trip.replace("A-1", "# A-1").replace("catch", "# catch")
-    write_file("trip", plain.replace(" | 24,5 t", "").replace(" | 12000 kg", ""))
-    expect run_command("trip -o out").exit_code == 0
-    expect second == sheet_names.map(name => saved(name).replace("winter,", "winter, stage 2,"))
-    expect second[1].ends_with("\nMix winter, stage 2, setup C6D9C7\n")
-  })
-}
-
-test "a new sheet never replaces the foreman's file, and the old plan then stays" with scenarios {
-  source = "out/winter/{each("plan.txt", "stage-3/labels.txt")}"
-  with_tool(() => {
-    write_file("trip", staged_trip)
-    expect run_command("trip -o out").exit_code == 0
-    write_file(source, staged_trip)
-    expect run_command("{source} -o out") == CommandResult {
-      exit_code: 3,
-      stderr: "chutes: the sheets weren't all saved: one would replace {source}\n",
-    }
-
-    expect read_file(source) == staged_trip
-    expect paths_in("out/winter") == stage_paths(3)
-  })
 }
 
 test "a later label packs nothing until the first is filled" with scenarios {
@@ -1049,125 +749,6 @@ test "a missing catch, a second one or an unclear quantity is a mistake" with sc
   )
 
   expect_mistake(trip, message)
-}
-
-// Returns trips that have no stages, one and three. The buyer's name changes every setup code.
-fn trips_to_save(buyer: Str) -> List<Text> {
-  [
-    short_trip.replace("Vigo", buyer),
-    staged_trip.replace("Aveiro", buyer).replace("100 t", "50 t"),
-    staged_trip.replace("Aveiro", buyer).replace("Klipp", buyer),
-  ]
-}
-
-// A save that's cut short may leave a hidden draft, which isn't a sheet.
-fn sheets_in(folder: Str) -> List<(Text, Text?)> {
-  paths = paths_in(folder).filter(path => {
-    path == "plan.txt" or sheet_names.any(name => path.cut_last('/').1 == name or path == name)
-  })
-
-  paths.map(path => (path, read_file("{folder}/{path}")))
-}
-
-test "whatever fails, a folder never has sheets from two plans, or a plan that lacks a stage"
-    with scenarios {
-  set_time_limit(120s)
-  (before, after) = each((0, 2), (2, 0), (2, 1), (1, 2))
-  with_tool(() => {
-    write_file("earlier", trips_to_save("Lima")[before])
-    write_file("trip", trips_to_save("Riga")[after])
-    expect run_command("earlier -o out").exit_code == 0
-    expect run_command("trip -o fresh").exit_code == 0
-    (old_sheets, new_sheets) = (sheets_in("out/winter"), sheets_in("fresh/winter"))
-    expect not old_sheets.any(sheet => new_sheets.has(sheet))
-
-    var exit_code = 0
-    simulate(() => { exit_code = run_command("trip -o out").exit_code })
-
-    left = sheets_in("out/winter")
-    expect left.all(sheet => old_sheets.has(sheet)) or left.all(sheet => new_sheets.has(sheet))
-    if left.any(sheet => sheet.0 == "plan.txt") { expect left == old_sheets or left == new_sheets }
-    if exit_code == 0 { expect left == new_sheets }
-
-    expect run_command("trip -o out").exit_code == 0
-    expect sheets_in("out/winter") == new_sheets
-  })
-}
-
-// Saves two mixes of three stages over an earlier run's, with a link at this path in "out". Returns
-// the result, and whether all else in "out" is as it was.
-fn save_with_link(path: Str, target: Str) -> (CommandResult, Bool) {
-  summer = "\n[mix summer]\ncatch 100 t\nCod | 1-6 kg | 80%\nSaithe | 1-5 kg | 20%"
-  write_file("trip", staged_trip + summer)
-  for folder in ["winter", "winter/stage-1", "winter/keep", "summer/stage-4"] {
-    write_file("out/{folder}/cards.txt", "old")
-  }
-
-  out = io.Folder.open_to_edit("out")
-  out.remove_tree(path)
-  file_details.make_symlink_below(out, path, target)
-  before = (paths_in("out"), sheets_in("out"))
-  result = run_command("trip -o out")
-  (result, (paths_in("out"), sheets_in("out")) == before)
-}
-
-// Returns where a link at this path in "out" might lead, each as seen from the link.
-fn link_targets(path: Str) -> List<Text> {
-  ["winter", "summer", "winter/stage-1", "winter/keep", "winter/keep/cards.txt", "missing"].map(
-    target => "../".repeat(path.count("/")) + target
-  )
-}
-
-test "a link for a mix or a stage stops the whole save, wherever it leads" with scenarios {
-  path = each("winter", "summer", "winter/stage-2", "winter/stage-9", "summer/stage-1")
-  target = each(link_targets(path))
-  with_tool(() => {
-    stderr = "chutes: nothing was saved, since out/{path} is a link: remove or rename it\n"
-    expect save_with_link(path, target) == (CommandResult { exit_code: 3, stderr }, true)
-  })
-}
-
-test "with a link of any other name, every mix and stage gets its own sheets" with scenarios {
-  set_time_limit(120s)
-  path = each("autumn", "stage-1", "winter/Stage-2", "winter/stage-02", "winter/keep/stage-1")
-  target = each(link_targets(path))
-  with_tool(() => {
-    (result, _) = save_with_link(path, target)
-    expect result == run_command("trip -o fresh")
-    expect sheets_in("out").filter(sheet => sheet.0 != "winter/keep/cards.txt")
-      == sheets_in("fresh")
-    expect read_file("out/winter/keep/cards.txt") == "old"
-  })
-}
-
-test "no sheet is saved through a link to another" with scenarios {
-  // The link is replaced, unless it leads out of its folder.
-  (target, exit_code) = each(("cards.txt", 0), ("../keep/cards.txt", 3))
-  with_tool(() => {
-    (result, is_unchanged) = save_with_link("winter/stage-1/labels.txt", target)
-    expect (result.exit_code, is_unchanged) == (exit_code, exit_code == 3)
-    expect run_command("trip -o fresh").exit_code == 0
-    expect is_unchanged or sheets_in("out/winter/stage-1") == sheets_in("fresh/winter/stage-1")
-  })
-}
-
-test "a link under another spelling stops the save on a disk that ignores case" with scenarios {
-  path = each("SUMMER", "winter/Stage-2")
-  with_tool(() => {
-    main_host().edit_disk(disk => { disk.ignores_case = true })
-    (result, is_unchanged) = save_with_link(path, "winter/stage-1")
-    expect result.exit_code == 3 and is_unchanged
-    expect result.stderr.contains("out/{path.lower_ascii()} is a link")
-  })
-}
-
-test "two runs at once leave one plan, and only its stages" with scenarios {
-  set_time_limit(120s)
-  with_tool(() => {
-    write_file("trip", trips_to_save("Lima")[2])
-    write_file("other", trips_to_save("Riga")[1])
-    check_concurrent("trip -o out", "other -o out")
-  })
 }
 
 test "the settings are in the grader's steps, and the orders keep their exact bands"
