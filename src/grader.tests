@@ -1,9 +1,5 @@
 import ./notation
-import ./samples { SmallTrip, heaviest_edge, small_steps, trip_with }
-
-fn best_grader(trip: Trip) -> Grader {
-  Grader(trip, search.best_spans(trip, trip.mixes[0], trip.chutes - 1))
-}
+import ./samples { SmallTrip, best_grader, heaviest_edge, small_steps, trip_with }
 
 fn Grader.lines(self, species: Str) -> List<Text> {
   @settings(species).map(setting => "{notation.range_text(setting.range)}: {setting.chute}")

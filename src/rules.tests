@@ -4,6 +4,7 @@
 import csv
 import random
 import ./forecast { Amount }
+import ./samples { number }
 import ./setup { Setup }
 import ./sheets
 import ./trip_file
@@ -123,8 +124,6 @@ fn sheet(setup: Setup, file_name: Str) -> Text {
 
 // A row of settings.csv.
 type Row { species: Text, first: Int, last: Int?, chute: Int }
-
-fn number(cell: Str) -> Int { cell.to_int() else panic("the cell is a number") }
 
 fn rows_of(setup: Setup) -> List<Row> {
   csv.rows(sheet(setup, "settings.csv"), ',')[1..].map(cells => Row {

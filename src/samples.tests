@@ -1,5 +1,7 @@
-// Trips for the tests of several modules.
+// Trips and helpers for the tests of several modules.
 import random
+import ./grader { Grader }
+import ./search
 import ./trip { Catch, Mix, Order, Trip }
 import ./trip_file
 import ./weights { Band, Step }
@@ -19,6 +21,13 @@ pub fn trip_with(chutes: Int, orders: [Str]) -> Trip {
     ling | 0-6 kg | 30%
     """)
 }
+
+pub fn best_grader(trip: Trip) -> Grader {
+  Grader(trip, search.best_spans(trip, trip.mixes[0], trip.chutes - 1))
+}
+
+// Reads a cell of settings.csv.
+pub fn number(cell: Str) -> Int { cell.to_int() else panic("the cell is a number") }
 
 // Generated trips have tiny fish, so that bands overlap often and a model can try every setup. No
 // band or catch has an edge above this weight.
@@ -114,6 +123,9 @@ fn splits_step_at(order: Order, grams: Int, step: Step) -> Bool {
   accepted.has(step) and 0 < accepted[grams / step] < step
 }
 
+// Every Width divides this, so that a share still has a whole number of fish for each of its grams.
+const fish_per_share = 12
+
 // Returns how many fish of this weight count in a priority's aims, on a small trip.
 pub fn counted_fish(trip: Trip, priority: Int, species_name: Str, grams: Int) -> Int {
   is_split = trip.orders.any(order => {
@@ -125,5 +137,5 @@ pub fn counted_fish(trip: Trip, priority: Int, species_name: Str, grams: Int) ->
   if is_split { return 0 }
   trip.mixes[0].catches
     .filter(part => part.species == species_name and part.low <= grams < part.end)
-    .sum(part => part.share * 12 / (part.end - part.low))
+    .sum(part => part.share * fish_per_share / (part.end - part.low))
 }

@@ -1,4 +1,4 @@
-import ./samples { SmallTrip, accepts, heaviest_edge, small_steps, trip_with }
+import ./samples { SmallTrip, accepts, heaviest_edge, number, small_steps, trip_with }
 
 // Returns a sheet with XXXXXX in place of the setup's code.
 fn sample(sheet: fn(Setup) -> Text) -> Text {
@@ -56,8 +56,6 @@ test "each order on each chute has a label" {
     "LEFTOVERS\nUngraded\nChute 4, setup XXXXXX\n",
   ]
 }
-
-fn number(cell: Str) -> Int { cell.to_int() else panic("the cell is a number") }
 
 test "a fish that follows the written settings gets only true labels" (small: SmallTrip) {
   trip = small.trip(each(small_steps))

@@ -1,9 +1,5 @@
-import ./samples { SmallTrip, counted_fish, heaviest_edge, small_steps, trip_with }
+import ./samples { SmallTrip, best_grader, counted_fish, heaviest_edge, small_steps, trip_with }
 import ./weights { Step }
-
-fn best_grader(trip: Trip) -> Grader {
-  Grader(trip, search.best_spans(trip, trip.mixes[0], trip.chutes - 1))
-}
 
 fn unserved_in(trip: Trip) -> List<Unserved> {
   find_unserved(trip, trip.mixes[0], best_grader(trip))
