@@ -1,19 +1,17 @@
 #!/bin/sh
 # Runs a trip far larger than a real one through $PROGRAM, and checks the files that it saves.
 set -eu
+. "$(dirname "$0")/helpers.sh"
 
-awk 'BEGIN {
-  print "chutes 24\n[species]"
-  for (s = 0; s < 10; s++) print "s" s " | H&G | " 60 + s ",5%"
-  print "[orders]"
-  for (i = 0; i < 300; i++) {
-    low = 200 + (i * 7919) % 4800
-    band = low "-" low + 100 + (i * 104729) % 3900 " g"
-    print "O" i " | Buyer | s" i % 10 " | H&G | " band " | " 1 + i % 7
-  }
-  print "[mix big]"
-  for (s = 0; s < 10; s++) print "s" s " | 0-12 kg | 10%"
-}' > trip.txt
+cat > trip.txt <<END
+chutes 24
+[species]
+$(draw_species)
+[orders]
+$(draw_orders 300)
+[mix big]
+$(draw_shares 12000)
+END
 "$PROGRAM" trip.txt --out sheets > printed
 cmp printed sheets/big/overview.txt
 

@@ -1,6 +1,7 @@
 #!/bin/sh
 # Saves a plan with a link in place of a mix's or a stage's folder, which has to change nothing.
 set -eu
+. "$(dirname "$0")/helpers.sh"
 
 cat > trip.txt <<'END'
 chutes 2
@@ -26,6 +27,7 @@ contents() {
 
 # Takes the link's path in sheets, and where it leads.
 expect_refusal() {
+  echo "trying $1 -> $2"
   rm -rf sheets
   "$PROGRAM" trip.txt --out sheets > out
   mkdir sheets/winter/keep
@@ -34,9 +36,7 @@ expect_refusal() {
   ln -s "$2" "sheets/$1"
   contents > before
 
-  code=0
-  "$PROGRAM" later.txt --out sheets > out 2> err || code=$?
-  test "$code" = 3 || { echo "$1 -> $2: expected exit code 3, but got $code"; exit 1; }
+  expect_exit 3 "$PROGRAM" later.txt --out sheets
   echo "chutes: nothing was saved, since sheets/$1 is a link: remove or rename it" | diff - err
   contents | diff before -
 }

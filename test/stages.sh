@@ -1,21 +1,20 @@
 #!/bin/sh
 # Plans the largest catch for far more orders than a real trip has, and checks the files it saves.
 set -eu
+. "$(dirname "$0")/helpers.sh"
 
 trip() {
-  awk -v weight="$1" 'BEGIN {
-    print "chutes 12\n[species]"
-    for (s = 0; s < 10; s++) print "s" s " | H&G | " 60 + s ",5%"
-    print "[orders]\nHuge | Buyer | s0 | H&G | 0+ kg | 9 | 100000 t"
-    for (i = 0; i < 100; i++) {
-      low = 200 + (i * 7919) % 4800
-      band = low "-" low + 100 + (i * 104729) % 3900 " g"
-      quantity = 1 + (i * 7907) % 90000 " kg"
-      print "O" i " | Buyer | s" i % 10 " | H&G | " band " | " 1 + i % 7 " | " quantity
-    }
-    print "[mix big]\ncatch " weight
-    for (s = 0; s < 10; s++) print "s" s " | 0-" 12001 + 2 * s " g | 10%"
-  }'
+  cat <<END
+chutes 12
+[species]
+$(draw_species)
+[orders]
+Huge | Buyer | s0 | H&G | 0+ kg | 9 | 100000 t
+$(draw_orders 100 90000)
+[mix big]
+catch $1
+$(draw_shares 12001 2)
+END
 }
 
 trip '100000 t' > trip.txt

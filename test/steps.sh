@@ -1,20 +1,20 @@
 #!/bin/sh
 # Plans a large trip, with the heaviest limit there can be, in small and large steps.
 set -eu
+. "$(dirname "$0")/helpers.sh"
 
-awk 'BEGIN {
-  print "chutes 12\n[species]\ns0 | roe | 0,01%"
-  for (s = 0; s < 10; s++) print "s" s " | H&G | " 60 + s ",5%"
-  print "[orders]\nHeavy | Buyer | s0 | roe | 1000+ kg | 1"
-  for (i = 0; i < 100; i++) {
-    low = 200 + (i * 7919) % 4800
-    band = low "-" low + 100 + (i * 104729) % 3900 " g"
-    quantity = 1 + (i * 7907) % 9000 " kg"
-    print "O" i " | Buyer | s" i % 10 " | H&G | " band " | " 1 + i % 7 " | " quantity
-  }
-  print "[mix big]\ncatch 100000 t"
-  for (s = 0; s < 10; s++) print "s" s " | 0-12 kg | 10%"
-}' > trip.txt
+cat > trip.txt <<END
+chutes 12
+[species]
+s0 | roe | 0,01%
+$(draw_species)
+[orders]
+Heavy | Buyer | s0 | roe | 1000+ kg | 1
+$(draw_orders 100 9000)
+[mix big]
+catch 100000 t
+$(draw_shares 12000)
+END
 
 for step in 7 50 999 1000; do
   { echo "step $step g"; cat trip.txt; } > stepped.txt
