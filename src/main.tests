@@ -47,6 +47,21 @@ pub const staged_trip = """
   Saithe | 1-5 kg | 25%
   """
 
+// Two cod orders share the one chute, since no saithe is expected in the urgent order's band.
+pub const shared_chute_trip = """
+  chutes 2
+  [species]
+  Cod    | round | 100%
+  Saithe | round | 100%
+  [orders]
+  A | Aveiro | Cod    | round | 1-2 kg | 2
+  B | Humber | Cod    | round | 1-2 kg | 3
+  C | Klipp  | Saithe | round | 5+ kg  | 1
+  [mix winter]
+  Cod    | 1-3 kg | 60%
+  Saithe | 1-4 kg | 40%
+  """
+
 // This follows each ORDERS table.
 pub const legend = """
   Shares are of the expected catch. First: the order has first call on these fish. Later: it gets
@@ -114,8 +129,8 @@ pub fn sheets_in(folder: Str) -> List<(Text, Text?)> {
 test "a wrong option or a missing file exits with 2" with scenarios {
   with_tool(() => {
     expect run_command("trip --chutes 3").exit_code == 2
-    expect run_command("x")
-      == CommandResult { exit_code: 2, stderr: "chutes: \"x\": no such file or folder\n" }
+    expect run_command("missing.txt")
+      == CommandResult { exit_code: 2, stderr: "chutes: \"missing.txt\": no such file or folder\n" }
     expect run_command("--help").stdout.contains("usage")
   })
 }

@@ -193,6 +193,16 @@ test "a setting under [species] is told where it belongs" {
     .ends_with(": move it {home}, or rename the species")
 }
 
+test "where a keyword belongs, even a longer word that begins with it is read as its line" {
+  (good, bad, expected) = each(
+    ("step 10 g", "steps 10 g", "2: the step has to be a whole number"),
+    ("chutes 4", "chutesx 4", "1: the number of chutes has to be 2 or more"),
+    ("catch 400 t", "Catchfish", "11: 'fish' isn't a weight"),
+  )
+  text = staged.replace("chutes 4", "chutes 4\nstep 10 g")
+  expect mistake_in(text.replace(good, bad)).first_bytes(expected.size) == expected
+}
+
 test "any other line of one column under [species] is a species" {
   name = each("Steppe", "stepå", "step\u{301}", "catch\u{ad}fish", "chute 6", "by-catch", "a [b]")
   expect read(valid.replace("tusk", name)).species == ["Blåkveite", name]

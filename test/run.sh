@@ -32,5 +32,8 @@ diff /dev/null err
 expect_exit 2 "$PROGRAM" missing
 expect_text err 'no such file or folder'
 
+# Every write to /dev/full fails, on the systems that have it.
+if [ -c /dev/full ]; then expect_exit 101 sh -c '"$@" > /dev/full' sh "$PROGRAM" "$example"; fi
+
 expect_exit 0 "$PROGRAM" --help
 expect_text out usage

@@ -1,6 +1,6 @@
 // Which orders get the chutes, and what the overview says about them.
 import server/scenarios { CommandResult, run_command, write_file }
-import ../main { expect_overview, legend, short_trip, with_tool }
+import ../main { expect_overview, legend, shared_chute_trip, short_trip, with_tool }
 
 test "the overview has the settings, the orders and what displaced the unserved" with scenarios {
   expected = """
@@ -232,4 +232,32 @@ test "an order that the mix has no fish for says so" with scenarios {
     expect run_command("trip").stdout
       .contains("chute.\n  This mix expects no fish in its band.\nC3")
   })
+}
+
+test "every order that shares the last chute is named" with scenarios {
+  expected = """
+    MIX winter, setup BF65E9
+
+    GRADER SETTINGS
+    Species      Whole weight    Chute  Catch  Packed for
+    Cod          0 to 999 g          2     0%  (leftovers)
+    Cod          1000 to 1999 g      1  30.0%  A, B
+    Cod          2000 g and up       2  30.0%  (leftovers)
+    Saithe       0 g and up          2  40.0%  (leftovers)
+    (any other)  0 g and up          2     0%  (leftovers)
+
+    ORDERS
+    Order  Priority  Product             Whole weight    Chutes  First  Later  Missed
+    C             1  Saithe round 5+ kg  5000 g and up   none       0%     0%      0%
+    A             2  Cod round 1-2 kg    1000 to 1999 g  1       30.0%     0%      0%
+    B             3  Cod round 1-2 kg    1000 to 1999 g  1          0%  30.0%      0%
+    {legend}
+
+    UNSERVED ORDERS
+    C (priority 1): Saithe round 5+ kg for Klipp
+      Displaced by A (priority 2) and B (priority 3), which got the last free chute.
+      This mix expects no fish in its band.
+
+    """
+  expect_overview(shared_chute_trip, expected)
 }

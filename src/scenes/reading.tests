@@ -1,6 +1,8 @@
 // How the foreman's file is read, and how its mistakes are reported.
 import server/scenarios
-import ../main { expect_mistake, expect_overview, legend, short_trip, staged_trip, summer_trip }
+import ../main {
+  expect_mistake, expect_overview, legend, shared_chute_trip, short_trip, staged_trip, summer_trip,
+}
 
 test "the direction marks in pasted text are left out" with scenarios {
   trip = """
@@ -33,11 +35,51 @@ test "the direction marks in pasted text are left out" with scenarios {
   expect_overview(trip, expected)
 }
 
+test "case, spacing, tabs and a file from Windows make no difference" with scenarios {
+  trip = "\u{feff}STEP10G\r\nChutes2\r\n[ Species ]\r\nCatchfish\t|\tH&G\t|\t80 %\r\n"
+    + "[ORDERS]\r\nA|Aveiro|CATCHFISH|h&g|1 – 2KG|1|2T\r\n"
+    + "[Mix vår]\r\ncatchfish | 1-3 kg | 100%\r\nCATCH10t\r\n"
+  expected = """
+    MIX vår, stage 1, setup 000191
+
+    GRADER SETTINGS
+    Species      Whole weight    Chute  Catch  Packed for
+    Catchfish    0 to 1249 g         2  12.5%  (leftovers)
+    Catchfish    1250 to 2499 g      1  62.5%  A
+    Catchfish    2500 g and up       2  25.0%  (leftovers)
+    (any other)  0 g and up          2     0%  (leftovers)
+
+    ORDERS
+    Order  Priority  Product               Whole weight    Chutes  First  Later  Missed
+    A             1  Catchfish H&G 1-2 kg  1250 to 2499 g  1       62.5%     0%      0%
+    {legend}
+
+    Every order has a chute.
+
+
+    PLAN vår, catch 10000 kg
+
+    Stage  Setup   From kg  To kg  Filled
+        1  000191        0   4000  A
+
+    Order  Priority  Wanted kg  Packed kg  Short kg  First stage
+    A             1       2000       2000         0            1
+
+    Leftovers: 7500 kg of whole fish
+
+    """
+  expect_overview(trip, expected)
+}
+
 test "a mistake in the file exits with 1" with scenarios {
   (trip, message) = each(
     (
       short_trip.replace("Lima | Sei", "Lima | Hyse"),
       "trip:6: 'Hyse' isn't listed under [species] above",
+    ),
+    (
+      shared_chute_trip.replace("40%", "40,01%"),
+      "trip:11: the shares of mix winter add up to more than 100%",
     ),
     ("", "trip: the file lacks the number of chutes at its top, as in 'chutes 6'"),
   )
@@ -112,6 +154,11 @@ test "a step out of range, or a second one, is a mistake on its line" with scena
   )
 
   expect_mistake(short_trip.replace("chutes 3", top), message)
+}
+
+test "a priority that's too large is called that" with scenarios {
+  trip = shared_chute_trip.replace("5+ kg  | 1", "5+ kg  | 99999999999999999999")
+  expect_mistake(trip, "trip:8: '99999999999999999999' isn't a priority, since it's too large")
 }
 
 test "a missing catch, a second one or an unclear quantity is a mistake" with scenarios {

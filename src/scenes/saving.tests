@@ -2,7 +2,9 @@
 import server/scenarios {
   CommandResult, check_concurrent, main_host, read_file, run_command, write_file,
 }
-import ../main { paths_in, saved, sheet_names, sheets_in, short_trip, staged_trip, with_tool }
+import ../main {
+  paths_in, saved, shared_chute_trip, sheet_names, sheets_in, short_trip, staged_trip, with_tool,
+}
 
 test "each mix gets a folder with its own sheets" with scenarios {
   with_tool(() => {
@@ -86,6 +88,19 @@ test "the foreman's file is never replaced, and a failed save exits with 3" with
 
     expect read_file("out/winter/labels.txt") == short_trip
     expect run_command("trip -o trip").exit_code == 3
+  })
+}
+
+test "a save that would replace the foreman's file writes nothing beside it" with scenarios {
+  source = "sheets/winter/labels.txt"
+  with_tool(() => {
+    write_file(source, shared_chute_trip)
+    expect run_command("{source} --out sheets") == CommandResult {
+      exit_code: 3,
+      stderr: "chutes: the sheets weren't all saved: one would replace {source}\n",
+    }
+
+    expect sheets_in("sheets") == [("winter/labels.txt", shared_chute_trip)]
   })
 }
 

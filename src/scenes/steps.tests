@@ -1,6 +1,9 @@
 // Graders that only take limits in steps.
-import server/scenarios { run_command, write_file }
-import ../main { expect_overview, legend, saved, sheets_in, short_trip, staged_trip, with_tool }
+import server/scenarios { CommandResult, run_command, write_file }
+import ../main {
+  expect_overview, legend, old_sheets_in, paths_in, saved, sheet_names, sheets_in, short_trip,
+  staged_trip, with_tool,
+}
 
 test "the settings are in the grader's steps, and the orders keep their exact bands"
     with scenarios {
@@ -157,6 +160,54 @@ test "a step of 1000 g leaves a band just the kilograms that are all in it" with
 
     """
   expect_overview(trip, expected)
+}
+
+test "a band that holds no whole step is also told if no fish are expected in it" with scenarios {
+  trip = """
+    chutes 6
+    step 50 g
+    [species]
+    Cod | round | 100%
+    [orders]
+    A | Aveiro | Cod | round | 1010-1090 g | 1
+    B | Humber | Cod | round | 0-1 kg      | 2
+    C | Baltic | Cod | round | 7010-7090 g | 3
+    [mix winter]
+    Cod | 0,5-2,5 kg | 80%
+    """
+  expected = """
+    MIX winter, setup AFBC80
+
+    GRADER SETTINGS
+    Species      Whole weight   Chute  Catch  Packed for
+    Cod          0 to 999 g         1  20.0%  B
+    Cod          1000 g and up      6  60.0%  (leftovers)
+    (any other)  0 g and up         6  20.0%  (leftovers)
+    Chutes 2 to 5 are unused.
+
+    ORDERS
+    Order  Priority  Product                Whole weight    Chutes  First  Later  Missed
+    A             1  Cod round 1010-1090 g  1010 to 1089 g  none       0%     0%    3.2%
+    B             2  Cod round 0-1 kg       0 to 999 g      1       20.0%     0%      0%
+    C             3  Cod round 7010-7090 g  7010 to 7089 g  none       0%     0%      0%
+    {legend}
+
+    UNSERVED ORDERS
+    A (priority 1): Cod round 1010-1090 g for Aveiro
+      Displaced by the grader's step of 50 g: no range that it can be set to fits in 1010 to 1089 g.
+    C (priority 3): Cod round 7010-7090 g for Baltic
+      Displaced by the grader's step of 50 g: no range that it can be set to fits in 7010 to 7089 g.
+      This mix expects no fish in its band.
+
+    """
+  with_tool(() => {
+    write_file("trip", trip)
+    write_file("sheets/autumn/stage-2/cards.txt", "old\n")
+    expect run_command("trip -o sheets")
+      == CommandResult { stdout: expected, stderr: old_sheets_in("sheets/autumn") }
+    expect paths_in("sheets/winter") == sheet_names.sorted()
+    expect sheets_in("sheets/autumn") == [("stage-2/cards.txt", "old\n")]
+  })
 }
 
 test "every stage is set in steps, and the plan follows from the ranges as set" with scenarios {
@@ -494,6 +545,49 @@ test "a split step still counts for an order more urgent than those that split i
     UNSERVED ORDERS
     D (priority 3): Saithe H&G 1+ kg for Klipp
       Displaced by A (priority 2), which got the last free chute.
+
+    """
+  expect_overview(trip, expected)
+}
+
+test "an order whose fish are all in split steps isn't told of the split" with scenarios {
+  trip = """
+    chutes 3
+    step 50 g
+    [species]
+    Cod    | round | 100%
+    Saithe | round | 100%
+    [orders]
+    A | Aveiro | Cod    | round | 1000-2010 g | 1
+    B | Humber | Cod    | round | 2000-2050 g | 2
+    C | Klipp  | Saithe | round | 1-2 kg      | 3
+    [mix winter]
+    Cod    | 1-3 kg | 60%
+    Saithe | 1-3 kg | 40%
+    """
+  expected = """
+    MIX winter, setup CBF136
+
+    GRADER SETTINGS
+    Species      Whole weight    Chute  Catch  Packed for
+    Cod          0 to 999 g          3     0%  (leftovers)
+    Cod          1000 to 1999 g      1  30.0%  A
+    Cod          2000 g and up       3  30.0%  (leftovers)
+    Saithe       0 to 999 g          3     0%  (leftovers)
+    Saithe       1000 to 1999 g      2  20.0%  C
+    Saithe       2000 g and up       3  20.0%  (leftovers)
+    (any other)  0 g and up          3     0%  (leftovers)
+
+    ORDERS
+    Order  Priority  Product                Whole weight    Chutes  First  Later  Missed
+    A             1  Cod round 1000-2010 g  1000 to 2009 g  1       30.0%     0%    0.3%
+    B             2  Cod round 2000-2050 g  2000 to 2049 g  none       0%     0%    1.5%
+    C             3  Saithe round 1-2 kg    1000 to 1999 g  2       20.0%     0%      0%
+    {legend}
+
+    UNSERVED ORDERS
+    B (priority 2): Cod round 2000-2050 g for Humber
+      Displaced by C (priority 3), which got the last free chute.
 
     """
   expect_overview(trip, expected)
