@@ -221,7 +221,7 @@ Proved, for each setup that sheets are written from, counting just the open orde
 - The orders that are blamed for getting the last chute are exactly those that lose some fish when
   the setup is chosen again with fewer chutes. Each of them has a chute, and none is blamed while a
   chute is unused.
-- The part of a catch line that falls in a range is worked out exactly, with no rounding.
+- The part of a share line that falls in a range is worked out exactly, with no rounding.
 
 These hold for whichever ranges the search picks, and don't say that it picks well.
 
@@ -259,7 +259,7 @@ Checked on every run, which stops before it saves anything if a check fails:
 - No species is in the trip twice or is called `(any other)`, and each order's species is listed.
 - Each chute in use has a label, and no two chutes overlap.
 - Each unserved order has something that displaced it.
-- Each catch line's share divides evenly over its grams.
+- Each share line's share divides evenly over its grams.
 - In each stage, the orders' First shares and what's sent to the leftovers add up to the catch.
 
 Only tested:

@@ -1,6 +1,6 @@
 // How much of an expected catch falls in a range of weights.
 import big { Integer }
-import ./trip { Catch, Mix }
+import ./trip { ShareLine, Mix }
 import ./weights { Range, is_in }
 
 // An amount is a count of parts of the catch. Nothing is rounded, so equal shares are always a tie.
@@ -8,8 +8,8 @@ pub type Amount = Integer
 
 type PartCount = Integer where not it.is_zero() and not it.negative
 
-// The parts are small enough for each gram of each catch to have a whole number of them.
-pub type Forecast { catches: List<Catch>, parts_per_hundredth: PartCount }
+// The parts are small enough for each gram of each share line to have a whole number of them.
+pub type Forecast { share_lines: List<ShareLine>, parts_per_hundredth: PartCount }
 
 pub fn nothing() -> Amount { Integer.from_int(0) }
 
@@ -31,41 +31,41 @@ fn divide(parts: Integer, width: Int) -> big.Division {
 pub fn Forecast.new(mix: Mix) -> Forecast {
   // This becomes the least common multiple of the widths.
   var parts = Integer.from_int(1)
-  for part in mix.catches {
-    width = part.end - part.low
+  for line in mix.share_lines {
+    width = line.end - line.low
     left_over = divide(parts, width).remainder.to_int() else panic("it's less than the width")
     parts = parts.mul_int(width / width.gcd(left_over))
   }
 
-  Forecast { catches: mix.catches, parts_per_hundredth: parts }
+  Forecast { share_lines: mix.share_lines, parts_per_hundredth: parts }
 }
 
-fn amount_in(part: Catch, range: Range, parts_per_hundredth: PartCount) -> Amount {
+fn amount_in(line: ShareLine, range: Range, parts_per_hundredth: PartCount) -> Amount {
   claim result.value() >= 0
 
-  // Nothing is rounded: each gram of the catch gets an equal part of its share.
-  claim result.value() * (part.end - part.low)
-    == part.share * parts_per_hundredth.value()
-      * max(min(part.end, range.end else part.end) - max(part.low, range.low), 0)
+  // Nothing is rounded: each gram of the line gets an equal part of its share.
+  claim result.value() * (line.end - line.low)
+    == line.share * parts_per_hundredth.value()
+      * max(min(line.end, range.end else line.end) - max(line.low, range.low), 0)
 
-  // No catch is lost altogether, however thin it is.
+  // No share is lost altogether, however thin it is.
   claim (result.value() > 0)
-    == any grams: Int { part.low <= grams < part.end and is_in(grams, range) }
+    == any grams: Int { line.low <= grams < line.end and is_in(grams, range) }
 
-  low = max(part.low, range.low)
-  end = min(part.end, range.end else part.end)
+  low = max(line.low, range.low)
+  end = min(line.end, range.end else line.end)
   if low >= end { return Integer.from_int(0) }
 
-  // The catch and the range share this weight.
+  // The line and the range share this weight.
   prove is_in(low, range)
-  per_gram = divide(parts_per_hundredth, part.end - part.low)
-  if not per_gram.remainder.is_zero() { panic("the parts don't divide evenly over a catch") }
-  per_gram.quotient.mul_int(part.share * (end - low))
+  per_gram = divide(parts_per_hundredth, line.end - line.low)
+  if not per_gram.remainder.is_zero() { panic("the parts don't divide evenly over a share line") }
+  per_gram.quotient.mul_int(line.share * (end - low))
 }
 
 pub fn Forecast.amount(self, species: Str, range: Range) -> Amount {
-  catches = @catches.filter(part => part.species == species)
-  total(catches.map(part => amount_in(part, range, @parts_per_hundredth)))
+  share_lines = @share_lines.filter(line => line.species == species)
+  total(share_lines.map(line => amount_in(line, range, @parts_per_hundredth)))
 }
 
 pub fn Forecast.whole_catch(self) -> Amount {
@@ -74,7 +74,7 @@ pub fn Forecast.whole_catch(self) -> Amount {
 
 // Returns the amount that the mix's shares leave over.
 pub fn Forecast.unlisted(self) -> Amount {
-  @parts_per_hundredth.mul_int(weights.hundred_percent - @catches.sum(part => part.share))
+  @parts_per_hundredth.mul_int(weights.hundred_percent - @share_lines.sum(line => line.share))
 }
 
 // Gives an amount as a percentage of the catch. Only nothing at all is shown as 0%.

@@ -1,10 +1,10 @@
 fn share(species: Str, low: weights.Grams, end: weights.Grams?) -> Text {
   mix = Mix {
     name: "winter",
-    catches: [
-      Catch { species: "cod", low: 1000, end: 3000, share: 4000 },
-      Catch { species: "cod", low: 2000, end: 3700, share: 1700 },
-      Catch { species: "ling", low: 0, end: 1_000_000, share: 1 },
+    share_lines: [
+      ShareLine { species: "cod", low: 1000, end: 3000, share: 4000 },
+      ShareLine { species: "cod", low: 2000, end: 3700, share: 1700 },
+      ShareLine { species: "ling", low: 0, end: 1_000_000, share: 1 },
     ],
   }
 
@@ -24,26 +24,26 @@ test "nothing is expected of other species or weights" {
   expect share("saithe", 0, none) == "0%"
 }
 
-test "one gram of the thinnest catch still counts" { expect share("ling", 5, 6) == "<0.1%" }
+test "one gram of the thinnest share still counts" { expect share("ling", 5, 6) == "<0.1%" }
 
 type Light = Int where 0 <= it <= 100
 
-test "an amount is the catch's share of each gram, added up with no rounding" (
-  part: Catch,
-  others: List<Catch>,
+test "an amount is the line's share of each gram, added up with no rounding" (
+  line: ShareLine,
+  others: List<ShareLine>,
   above_low: Light,
   width: Light,
 ) {
-  low = max(part.low + above_low - 50, 0)
+  low = max(line.low + above_low - 50, 0)
   range = Range { low, end: low + width + 1 }
   var inside = 0
   for grams in low..=low + width {
-    if part.low <= grams < part.end { inside += 1 }
+    if line.low <= grams < line.end { inside += 1 }
   }
 
-  // The other catches have a say in how small the parts are.
-  catches = others.filter(other => other.species != part.species) + [part]
-  expected = Forecast(Mix { name: "test", catches })
-  expect expected.amount(part.species, range).mul_int(part.end - part.low)
-    == expected.parts_per_hundredth.mul_int(inside * part.share)
+  // The other lines have a say in how small the parts are.
+  share_lines = others.filter(other => other.species != line.species) + [line]
+  expected = Forecast(Mix { name: "test", share_lines })
+  expect expected.amount(line.species, range).mul_int(line.end - line.low)
+    == expected.parts_per_hundredth.mul_int(inside * line.share)
 }

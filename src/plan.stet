@@ -66,7 +66,7 @@ pub fn Plan.first_stage(self, order: Order) -> Int? {
 pub type Schedule = single(Setup) | staged(Plan)
 
 pub fn Schedule.new(trip: Trip, mix: Mix) -> Schedule {
-  catch_weight = mix.weight else return :single(Setup(trip, mix))
+  catch_weight = mix.catch_weight else return :single(Setup(trip, mix))
   :staged(Plan(trip, mix, catch_weight))
 }
 

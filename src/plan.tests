@@ -40,14 +40,14 @@ fn Fraction.floor(self) -> Int { floor_of(@top, @bottom).to_int() else panic("it
 // Returns how much an order packs for each kilogram of catch.
 fn packing_rate(setup: Setup, order: Order) -> Fraction {
   var share = ratio(0)
-  for part in setup.mix.catches {
-    for grams in part.low..part.end {
+  for line in setup.mix.share_lines {
+    for grams in line.low..line.end {
       fish = Range { low: grams, end: grams + 1 }
       for chute in setup.grader.chutes {
-        if chute.species == part.species
+        if chute.species == line.species
             and chute.range.contains(fish)
             and chute.labels[0].name == order.name {
-          share = share.plus(ratio(part.share, 10_000 * (part.end - part.low)))
+          share = share.plus(ratio(line.share, 10_000 * (line.end - line.low)))
         }
       }
     }

@@ -24,7 +24,7 @@ type Share = Int where 1 <= it <= 25
 // Limits are on or next to quarters of a kilogram, so that bands often touch or nearly do.
 type Limits { low: Quarters, nudge: Nudge, extra_width: Quarters }
 type DrawnOrder { species: Species, trim: Trim, limits: Limits, is_open: Bool, priority: Level }
-type DrawnCatch { species: Species, limits: Limits, share: Share }
+type DrawnShareLine { species: Species, limits: Limits, share: Share }
 type MoreOrders = List<DrawnOrder> where it.size <= 7
 
 type DrawnTrip {
@@ -33,7 +33,7 @@ type DrawnTrip {
   yields: [[Percent; 2]; 2],
   orders: [DrawnOrder; 3],
   more_orders: MoreOrders,
-  catches: [DrawnCatch; 4],
+  share_lines: [DrawnShareLine; 4],
 }
 
 fn Limits.lightest(self) -> Int { 250 * @low + @nudge }
@@ -108,9 +108,9 @@ fn DrawnTrip.setup(self, orders: [Order]) -> Setup {
   }
 
   text += "[mix test]\n"
-  for part in @catches {
-    text += "{species_names[part.species]} | {part.limits.lightest()}-{part.limits.end()} g | "
-      + "{part.share}%\n"
+  for line in @share_lines {
+    text += "{species_names[line.species]} | {line.limits.lightest()}-{line.limits.end()} g | "
+      + "{line.share}%\n"
   }
 
   trip = trip_file.read(text) catch e { panic("the trip is valid") }
@@ -229,10 +229,10 @@ test "the cards and labels match the settings, and have just the orders that fit
 }
 
 fn DrawnTrip.expects_fish(self, species: Str, low: Int, end: Int?) -> Bool {
-  @catches.any(part => {
-    species_names[part.species] == species
-      and low < part.limits.end()
-      and part.limits.lightest() < (end else part.limits.end())
+  @share_lines.any(line => {
+    species_names[line.species] == species
+      and low < line.limits.end()
+      and line.limits.lightest() < (end else line.limits.end())
   })
 }
 
@@ -375,7 +375,7 @@ fn ordinary_trip(edit rng: random.Rng) -> DrawnTrip {
     priority: 1 + rng.below(3),
   })
 
-  catches = [0, 0, 1, 1].map(species => DrawnCatch {
+  share_lines = [0, 0, 1, 1].map(species => DrawnShareLine {
     species,
     limits: Limits { low: rng.below(12), nudge: 0, extra_width: 8 + rng.below(9) },
     share: 1 + rng.below(25),
@@ -387,7 +387,7 @@ fn ordinary_trip(edit rng: random.Rng) -> DrawnTrip {
     yields: [[6670, 10_000], [7140, 10_000]],
     orders: [orders[0], orders[1], orders[2]],
     more_orders: orders[3..],
-    catches: [catches[0], catches[1], catches[2], catches[3]],
+    share_lines: [share_lines[0], share_lines[1], share_lines[2], share_lines[3]],
   }
 }
 

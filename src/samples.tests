@@ -2,7 +2,7 @@
 import random
 import ./grader { Grader }
 import ./search
-import ./trip { Catch, Mix, Order, Trip }
+import ./trip { ShareLine, Mix, Order, Trip }
 import ./trip_file
 import ./weights { Band, Step }
 
@@ -42,10 +42,10 @@ type Level = Int where 1 <= it <= 3
 type Chutes = Int where 2 <= it <= 5
 
 pub type SmallOrder { is_ling: Bool, is_trimmed: Bool, low: Low, width: Width?, priority: Level }
-pub type SmallCatch { is_ling: Bool, low: Low, width: Width, tens: Level }
+pub type SmallShareLine { is_ling: Bool, low: Low, width: Width, tens: Level }
 type SmallOrders = List<SmallOrder> where it.size <= 7
 
-pub type SmallTrip { chutes: Chutes, orders: SmallOrders, catches: [SmallCatch; 3] }
+pub type SmallTrip { chutes: Chutes, orders: SmallOrders, share_lines: [SmallShareLine; 3] }
 
 fn species(is_ling: Bool) -> Text {
   if is_ling { "ling" } else { "cod" }
@@ -65,11 +65,11 @@ pub fn SmallTrip.trip(self, step: Step = 1) -> Trip {
     })
   }
 
-  catches = @catches.map(part => Catch {
-    species: species(part.is_ling),
-    low: part.low,
-    end: part.low + part.width,
-    share: part.tens * 1000,
+  share_lines = @share_lines.map(line => ShareLine {
+    species: species(line.is_ling),
+    low: line.low,
+    end: line.low + line.width,
+    share: line.tens * 1000,
   })
 
   Trip {
@@ -77,7 +77,7 @@ pub fn SmallTrip.trip(self, step: Step = 1) -> Trip {
     step,
     species: ["cod", "ling"],
     orders,
-    mixes: [Mix { name: "test", catches }],
+    mixes: [Mix { name: "test", share_lines }],
   }
 }
 
@@ -92,7 +92,7 @@ pub fn crowded_trip(seed: u64, step: Step = 1) -> Trip {
     priority: 1 + rng.below(3),
   })
 
-  catches = [false, false, true].map(is_ling => SmallCatch {
+  share_lines = [false, false, true].map(is_ling => SmallShareLine {
     is_ling,
     low: rng.below(5),
     width: 3 + rng.below(2),
@@ -102,7 +102,7 @@ pub fn crowded_trip(seed: u64, step: Step = 1) -> Trip {
   SmallTrip {
     chutes: 2 + rng.below(3),
     orders,
-    catches: [catches[0], catches[1], catches[2]],
+    share_lines: [share_lines[0], share_lines[1], share_lines[2]],
   }.trip(step)
 }
 
@@ -135,7 +135,7 @@ pub fn counted_fish(trip: Trip, priority: Int, species_name: Str, grams: Int) ->
   })
 
   if is_split { return 0 }
-  trip.mixes[0].catches
-    .filter(part => part.species == species_name and part.low <= grams < part.end)
-    .sum(part => part.share * fish_per_share / (part.end - part.low))
+  trip.mixes[0].share_lines
+    .filter(line => line.species == species_name and line.low <= grams < line.end)
+    .sum(line => line.share * fish_per_share / (line.end - line.low))
 }

@@ -2,7 +2,7 @@ import ./notation
 import ./samples {
   SmallTrip, accepts, counted_fish, crowded_trip, heaviest_edge, small_steps, trip_with,
 }
-import ./trip { Catch }
+import ./trip { ShareLine }
 import ./trip_file
 import ./weights { Step }
 
@@ -187,11 +187,11 @@ test "no setup at all does better wherever two grades meet under a broader one" 
     "D | x | ling | round | 0+ g | {each(2, 3)}",
   ])
 
-  catches = [("cod", 0), ("cod", 4), ("ling", 0)].map(((species, low)) => {
-    Catch { species, low, end: low + 4, share: if species == "cod" { 4000 } else { 1000 } }
+  share_lines = [("cod", 0), ("cod", 4), ("ling", 0)].map(((species, low)) => {
+    ShareLine { species, low, end: low + 4, share: if species == "cod" { 4000 } else { 1000 } }
   })
 
-  expect_no_better_setup(Trip { ..trip, step, mixes: [Mix { name: "test", catches }] })
+  expect_no_better_setup(Trip { ..trip, step, mixes: [Mix { name: "test", share_lines }] })
 }
 
 test "a spare chute isn't used for a cut that helps nobody" {
@@ -230,20 +230,27 @@ test "equal shares are a tie, however their weights are spread" {
 }
 
 type Share = Int where 1 <= it <= 100
-type Spreads = List<(Catch, Share)> where 1 <= it.size <= 20
+type Spreads = List<(ShareLine, Share)> where 1 <= it.size <= 20
 
 test "orders for whole species are ranked by the listed shares, at any weights" (
   cod: Spreads,
-  ling: [Catch; 2],
+  ling: [ShareLine; 2],
   extra: Bool,
 ) {
   // Ling has as much of the catch as cod, or 0.01% more.
-  var catches = cod.map(((part, share)) => Catch { ..part, species: "cod", share })
-  catches.push(Catch { ..ling[0], species: "ling", share: catches.sum(part => part.share) })
-  if extra { catches.push(Catch { ..ling[1], species: "ling", share: 1 }) }
+  var share_lines = cod.map(((line, share)) => ShareLine { ..line, species: "cod", share })
+  share_lines.push(ShareLine {
+    ..ling[0],
+    species: "ling",
+    share: share_lines.sum(line => line.share),
+  })
+
+  if extra {
+    share_lines.push(ShareLine { ..ling[1], species: "ling", share: 1 })
+  }
 
   (first, second) = each(("cod", "ling"), ("ling", "cod"))
   orders = ["A | x | {first} | round | 0+ kg | 1", "B | x | {second} | round | 0+ kg | 1"]
-  spans = best_spans(trip_with(2, orders), Mix { name: "test", catches }, 1)
+  spans = best_spans(trip_with(2, orders), Mix { name: "test", share_lines }, 1)
   expect spans.map(span => span.species) == [if extra { "ling" } else { first }]
 }

@@ -1,4 +1,4 @@
-// What the foreman lists for a trip: the grader, the species, the orders and the expected catches.
+// What the foreman lists for a trip: the grader, the species, the orders and the catch mixes.
 import ./notation
 import ./weights { Band, Kilos, ListedGrams, Percent, Range, Step }
 
@@ -23,13 +23,15 @@ pub data Order {
   quantity: Kilos? = none,
 }
 
-// A share of the catch, which is spread evenly over the whole weights from `low` up to `end`.
-pub data Catch { species: Text, low: ListedGrams, end: ListedGrams, share: Percent } where low < end
+// A line such as "Cod | 1-4 kg | 60%". Its share of the catch is spread evenly over the whole
+// weights from `low` up to `end`.
+pub data ShareLine { species: Text, low: ListedGrams, end: ListedGrams, share: Percent }
+  where low < end
 
-// `weight` is that of the whole catch. A mix that has one is planned in stages.
-pub data Mix { name: Text, catches: List<Catch>, weight: Kilos? = none }
+// `catch_weight` is from a line such as "catch 100 t". A mix that has one is planned in stages.
+pub data Mix { name: Text, share_lines: List<ShareLine>, catch_weight: Kilos? = none }
 
-// Orders and catches spell each species exactly as `species` does.
+// Orders and share lines spell each species exactly as `species` does.
 pub data Trip {
   chutes: ChuteCount,
   step: Step = 1,

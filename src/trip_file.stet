@@ -1,7 +1,7 @@
 // Reads the foreman's file. README.md describes its format.
 import unicode
 import ./notation
-import ./trip { Catch, ChuteCount, Mix, Order, Priority, Trip, other_species }
+import ./trip { ShareLine, ChuteCount, Mix, Order, Priority, Trip, other_species }
 import ./weights { Band, Kilos, Percent, Step }
 
 // The line is none if the mistake is something that the file lacks.
@@ -213,23 +213,27 @@ fn catch_weight_in(cells: [Str]) -> Text? {
 
 fn Reader.read_catch_weight(edit self, text: Str) {
   edit mix = @mixes[@mixes.size - 1]
-  if mix.weight is not none {
+  if mix.catch_weight is not none {
     fail BadLine { message: "the catch of mix {mix.name} is given twice" }
   }
 
-  mix.weight = read_kilos(text)
+  mix.catch_weight = read_kilos(text)
 }
 
-fn Reader.read_catch(edit self, cells: [Str]) {
+fn Reader.read_mix_line(edit self, cells: [Str]) {
   if catch_weight_in(cells) is some(weight) { return @read_catch_weight(weight) }
+  @read_share_line(cells)
+}
+
+fn Reader.read_share_line(edit self, cells: [Str]) {
   [species_name, sizes, share] = cells
     else fail BadLine { message: "expected species | whole weights | share of the catch" }
   species = @listed_species(species_name)
   band = read_band(sizes)
   end = band.end else fail BadLine { message: "a catch needs an upper weight, as in 4-10 kg" }
   edit mix = @mixes[@mixes.size - 1]
-  mix.catches.push(Catch { species, low: band.low, end, share: read_percent(share) })
-  if mix.catches.sum(part => part.share) > weights.hundred_percent {
+  mix.share_lines.push(ShareLine { species, low: band.low, end, share: read_percent(share) })
+  if mix.share_lines.sum(line => line.share) > weights.hundred_percent {
     fail BadLine { message: "the shares of mix {mix.name} add up to more than 100%" }
   }
 }
@@ -244,7 +248,7 @@ fn Reader.start_mix(edit self, name: Str) {
     fail BadLine { message: "there's already a mix {name}" }
   }
 
-  @mixes.push(Mix { name, catches: [] })
+  @mixes.push(Mix { name, share_lines: [] })
   @section = :mix
 }
 
@@ -302,7 +306,7 @@ fn Reader.read_line(edit self, raw_line: Str) {
     :top => @read_top(seen)
     :species => @read_species(seen, cells)
     :orders => @read_order(cells)
-    :mix => @read_catch(cells)
+    :mix => @read_mix_line(cells)
   }
 }
 
@@ -325,12 +329,17 @@ pub fn read(text: Str) -> Trip {
   if reader.mixes.is_empty() { fail lacks("an expected catch, under [mix NAME]") }
   has_quantities = reader.orders.any(order => order.quantity is not none)
   for mix in reader.mixes {
-    if mix.catches.is_empty() {
-      by_species = if mix.weight is none { "" } else { " by species, as in 'Cod | 1-4 kg | 60%'" }
+    if mix.share_lines.is_empty() {
+      by_species = if mix.catch_weight is none {
+        ""
+      } else {
+        " by species, as in 'Cod | 1-4 kg | 60%'"
+      }
+
       fail lacks("a catch under [mix {mix.name}]{by_species}")
     }
 
-    if has_quantities and mix.weight is none {
+    if has_quantities and mix.catch_weight is none {
       fail lacks("a catch like 'catch 400 t' under [mix {mix.name}], since orders have quantities")
     }
   }

@@ -29,7 +29,7 @@ test "a file is read, with each name spelled as it was first listed" {
 
   mix = Mix {
     name: "vår",
-    catches: [Catch { species: "Blåkveite", low: 1000, end: 4000, share: 6000 }],
+    share_lines: [ShareLine { species: "Blåkveite", low: 1000, end: 4000, share: 6000 }],
   }
 
   expect read(valid)
@@ -85,16 +85,17 @@ const staged = valid.replace("kg | 2", "kg | 2 | 2,5 t") + "\ncatch 400 t"
 
 test "an order may have a quantity, and a mix a catch anywhere in its section" {
   trip = read(staged)
-  expect (trip.orders[0].quantity, trip.mixes[0].weight) == (2500, 400_000)
+  expect (trip.orders[0].quantity, trip.mixes[0].catch_weight) == (2500, 400_000)
   expect read(staged.replace("\ncatch 400 t", "").replace("vår]", "vår]\nCATCH 400000kg")) == trip
 
   two_mixes = read(valid + "\n[mix høst]\ntusk | 1-2 kg | 5%\ncatch 1 kg\ntusk | 2-3 kg | 5%")
-  expect two_mixes.mixes.map(mix => mix.weight) == [none, 1]
+  expect two_mixes.mixes.map(mix => mix.catch_weight) == [none, 1]
 }
 
 test "a species' name may begin with the letters of catch" {
   trip = read(staged.replace("tusk", "catchfish") + "\ncatchfish | 1-2 kg | 5%")
-  expect (trip.mixes[0].catches[1].species, trip.mixes[0].weight) == ("catchfish", 400_000)
+  expect (trip.mixes[0].share_lines[1].species, trip.mixes[0].catch_weight)
+    == ("catchfish", 400_000)
 }
 
 test "a mistake in a quantity or a catch is reported with its line" {
@@ -269,7 +270,10 @@ fn keyed_trip(text: Str) -> Trip? {
     orders: trip.orders.map(order => order.keyed()),
     mixes: trip.mixes.map(mix => Mix {
       ..mix,
-      catches: mix.catches.map(part => Catch { ..part, species: name_key(part.species) }),
+      share_lines: mix.share_lines.map(line => ShareLine {
+        ..line,
+        species: name_key(line.species),
+      }),
     }),
   }
 }
