@@ -39,8 +39,8 @@ pub spec fn is_labeled_from(chute: Chute, orders: [Order]) -> Bool {
 
 // `chutes` has those that take fish for orders. The leftovers go to the grader's last chute, and
 // any in between are unused.
-pub type Grader { pub readonly chutes: List<Chute>, pub readonly leftovers: ChuteCount }
-  claim @chutes.size < @leftovers
+pub type Grader { pub readonly chutes: List<Chute>, pub readonly leftovers_chute: ChuteCount }
+  claim @chutes.size < @leftovers_chute
   claim every index, chute in @chutes { chute.number == index + 1 and has_true_labels(chute) }
   claim every chute in @chutes { not chute.labels.is_empty() }
   // No fish is on two chutes' cards.
@@ -71,7 +71,7 @@ pub fn Chute.takes_from(self, species: Str, range: Range) -> Bool {
 // The labels are worked out here from the orders, so a slip in the search can't mislabel a chute.
 pub fn Grader.new(trip: Trip, spans: [Span]) -> Grader {
   require spans.size < trip.chutes
-  claim result.leftovers == trip.chutes
+  claim result.leftovers_chute == trip.chutes
   claim result.chutes.size == spans.size
   claim every index, chute in result.chutes {
     chute.species == spans[index].species and chute.range == spans[index].range
@@ -94,7 +94,7 @@ pub fn Grader.new(trip: Trip, spans: [Span]) -> Grader {
     chutes.push(chute)
   }
 
-  Grader { chutes, leftovers: trip.chutes }
+  Grader { chutes, leftovers_chute: trip.chutes }
 }
 
 // Returns where each weight of a species goes, from the lightest to the heaviest.
@@ -107,7 +107,7 @@ pub fn Grader.settings(self, species: Str) -> List<Setting> {
   }
 
   claim every setting in result {
-    setting.chute == @leftovers or 1 <= setting.chute <= @chutes.size
+    setting.chute == @leftovers_chute or 1 <= setting.chute <= @chutes.size
   }
 
   // A fish goes to a chute exactly when that chute's card lists it, and so to the leftovers exactly
@@ -149,5 +149,5 @@ pub fn Grader.settings(self, species: Str) -> List<Setting> {
 
 fn Grader.chute_for(self, species: Str, range: Range) -> Int {
   found = @chutes.first_where(chute => chute.species == species and chute.range.contains(range))
-  found?.number else @leftovers
+  found?.number else @leftovers_chute
 }

@@ -35,7 +35,7 @@ test "each fish goes to the chute whose card lists it, or else to the leftovers"
       sent_to = grader.settings(species).filter(setting => setting.range.contains(fish))
       listed = grader.chutes.filter(chute => chute.takes_from(species, fish))
       expected: List<Int> = if listed.is_empty() {
-        [grader.leftovers]
+        [grader.leftovers_chute]
       } else {
         listed.map(chute => chute.number)
       }

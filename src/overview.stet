@@ -28,7 +28,7 @@ fn settings_table(setup: Setup) -> Text {
 }
 
 fn unused_chutes(setup: Setup) -> Text {
-  (first, last) = (setup.grader.chutes.size + 1, setup.grader.leftovers - 1)
+  (first, last) = (setup.grader.chutes.size + 1, setup.grader.leftovers_chute - 1)
   if first > last { return "" }
   if first == last {
     "Chute {first} is unused.\n"

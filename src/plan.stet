@@ -13,7 +13,7 @@ pub data Stage { setup: Setup, from_kg: Int, to_kg: Int, filled: List<Order> }
 pub type Plan { pub readonly mix: Mix, pub readonly stages: List<Stage>, pub readonly tally: Tally }
 
 fn shares_of(setup: Setup, tally: Tally) -> Shares {
-  left_over = setup.settings.filter(setting => setting.chute == setup.grader.leftovers)
+  left_over = setup.settings.filter(setting => setting.chute == setup.grader.leftovers_chute)
   shares = Shares {
     first_call: tally.accounts.map(account => setup.first_call(account.order)),
     leftovers: forecast.total(left_over.map(setting => setup.amount_for(setting))),

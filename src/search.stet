@@ -35,7 +35,8 @@ type Supply {
   // The catch that its orders may pack, added up over them.
   packable: Amount,
   // The catch that each may pack, as the digits of one number, with the first order's highest. A
-  // digit can hold the whole catch, so this compares as a list would, and is much faster to copy.
+  // digit can hold the most that any order could pack, so this compares as a list would, and is
+  // much faster to copy.
   by_order: Integer,
 }
 
@@ -69,12 +70,12 @@ spec fn can_be_set(drafts: Drafts, step: Step) -> Bool {
   every _, draft in drafts { draft.spans.all(span => is_on_steps(span.range, step)) }
 }
 
-fn Ranking.new(priorities: [Priority], whole_catch: Amount) -> Ranking {
+fn Ranking.new(priorities: [Priority], most_for_an_order: Amount) -> Ranking {
   var distinct = copy priorities
   distinct.dedup()
   level_of: List<Size> =
     priorities.map(priority => distinct.partition_point(other => other < priority))
-  Ranking { level_of, levels: distinct.size, digit_bits: whole_catch.magnitude.bit_length() }
+  Ranking { level_of, levels: distinct.size, digit_bits: most_for_an_order.magnitude.bit_length() }
 }
 
 fn Ranking.empty_score(self) -> Score {
@@ -311,8 +312,8 @@ pub fn best_spans(trip: Trip, mix: Mix, chutes: Int) -> List<Span> {
   pieces = cut_into_pieces(trip.species, ranked, trip.step, Forecast(mix))
 
   // No order counts more of a piece than its most urgent taker does.
-  whole_catch = forecast.total(pieces.map(piece => piece.takers[0].amount))
-  ranking = Ranking(ranked.map(order => order.priority), whole_catch)
+  most_for_an_order = forecast.total(pieces.map(piece => piece.takers[0].amount))
+  ranking = Ranking(ranked.map(order => order.priority), most_for_an_order)
 
   // The drafts at an index have decided all the pieces before it.
   var decided = List.filled(pieces.size + 1, Drafts())

@@ -33,7 +33,7 @@ pub type Setup {
   claim every setting in @settings { is_on_steps(setting.range, @trip.step) }
   claim every chute in @grader.chutes { is_on_steps(chute.range, @trip.step) }
   // The chutes, their labels and the shortages are all those of this trip.
-  claim @grader.leftovers == @trip.chutes
+  claim @grader.leftovers_chute == @trip.chutes
   claim every chute in @grader.chutes { is_labeled_from(chute, @trip.orders) }
   claim @unserved == shortage.find_unserved(@trip, @mix, @grader)
 
@@ -47,7 +47,7 @@ spec fn sends_each_fish_once(settings: [Setting], species: [Text]) -> Bool {
 }
 
 spec fn agrees_with_cards(setting: Setting, grader: Grader) -> Bool {
-  (setting.chute == grader.leftovers or 1 <= setting.chute <= grader.chutes.size)
+  (setting.chute == grader.leftovers_chute or 1 <= setting.chute <= grader.chutes.size)
     and every chute in grader.chutes {
       every grams: Int {
         if is_in(grams, setting.range) {
@@ -77,7 +77,7 @@ fn all_settings(trip: Trip, grader: Grader) -> List<Setting> {
 
 // The code changes when any fish would go to another chute or get another label.
 fn code_for(grader: Grader) -> Text {
-  var lines: List<Text> = ["{grader.leftovers}"]
+  var lines: List<Text> = ["{grader.leftovers_chute}"]
   for chute in grader.chutes {
     lines.push("{chute.number}|{chute.species}|{notation.range_text(chute.range)}")
     for order in chute.labels { lines.push("|{order.name}|{order.buyer}|{order.product()}") }

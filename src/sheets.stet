@@ -86,12 +86,12 @@ fn card(setup: Setup, chute: Chute) -> Text {
 fn leftovers_card(setup: Setup) -> Text {
   var rows = List<List<Text>>()
   for setting in setup.settings {
-    if setting.chute == setup.grader.leftovers {
+    if setting.chute == setup.grader.leftovers_chute {
       rows.push(["  {setting.species}", range_text(setting.range)])
     }
   }
 
-  "CHUTE {setup.grader.leftovers}: LEFTOVERS\nUse no buyer's label on these fish:\n"
+  "CHUTE {setup.grader.leftovers_chute}: LEFTOVERS\nUse no buyer's label on these fish:\n"
     + "{unicode.format_table(rows, [])}\n{footer(setup)}"
 }
 
@@ -113,7 +113,7 @@ fn label(setup: Setup, chute: Chute, order: Order) -> Text {
 fn labels(setup: Setup) -> Text {
   graded =
     setup.grader.chutes.flat_map(chute => chute.labels.map(order => label(setup, chute, order)))
-  ungraded = "LEFTOVERS\nUngraded\nChute {setup.grader.leftovers}, setup {setup.code}\n"
+  ungraded = "LEFTOVERS\nUngraded\nChute {setup.grader.leftovers_chute}, setup {setup.code}\n"
   (graded + [ungraded]).join(cut_line)
 }
 

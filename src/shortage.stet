@@ -69,27 +69,28 @@ fn has_weight_outside(had: [Range], has: [Range]) -> Bool {
 
 fn covers(ranges: [Range], piece: Range) -> Bool { ranges.any(range => range.contains(piece)) }
 
-// Plans again with one chute fewer. Returns none if a chute is unused, since nobody got the last.
-fn plan_without_last_chute(trip: Trip, mix: Mix, grader: Grader) -> Grader? {
-  claim (result is none) == (grader.chutes.size < grader.leftovers - 1)
-  claim if result is some(plan) { plan.chutes.size < grader.chutes.size }
+// Sets the grader up again with one chute fewer. Returns none if a chute is unused, since nobody
+// got the last.
+fn grader_without_last_chute(trip: Trip, mix: Mix, grader: Grader) -> Grader? {
+  claim (result is none) == (grader.chutes.size < grader.leftovers_chute - 1)
+  claim if result is some(smaller) { smaller.chutes.size < grader.chutes.size }
 
   in_use = grader.chutes.size
-  if in_use < grader.leftovers - 1 { return none }
+  if in_use < grader.leftovers_chute - 1 { return none }
   Grader(trip, search.best_spans(trip, mix, in_use - 1))
 }
 
 // Whether these are the orders that got the last chute.
 spec fn are_last_served(orders: [Order], trip: Trip, grader: Grader, smaller: Grader?) -> Bool {
-  plan = smaller else return orders.size == 0
-  is_permutation(orders, trip.orders.filter(order => has_more_fish(order, grader, plan)))
+  without_last = smaller else return orders.size == 0
+  is_permutation(orders, trip.orders.filter(order => has_more_fish(order, grader, without_last)))
 }
 
 fn find_last_served(trip: Trip, grader: Grader, smaller: Grader?) -> List<Order> {
   claim are_last_served(result, trip, grader, smaller)
 
-  plan = smaller else return []
-  trip.ranked_orders().filter(order => loses_fish(order, grader, plan))
+  without_last = smaller else return []
+  trip.ranked_orders().filter(order => loses_fish(order, grader, without_last))
 }
 
 fn find_rivals(grader: Grader, order: Order) -> List<Chute> {
@@ -125,14 +126,14 @@ pub fn find_unserved(trip: Trip, mix: Mix, grader: Grader) -> List<Unserved> {
         unserved.last_served,
         trip,
         grader,
-        plan_without_last_chute(trip, mix, grader),
+        grader_without_last_chute(trip, mix, grader),
       )
   }
 
   orders = trip.ranked_orders().filter(order => chutes_for(grader, order).is_empty())
   if orders.is_empty() { return [] }
 
-  last_served = find_last_served(trip, grader, plan_without_last_chute(trip, mix, grader))
+  last_served = find_last_served(trip, grader, grader_without_last_chute(trip, mix, grader))
   var found = List<Unserved>()
   for at, order in orders {
     invariant found.size == at and every i in 0..at { found[i].order == orders[i] }

@@ -17,16 +17,16 @@ pub type Tally {
   pub readonly catch_weight: Kilos,
   pub readonly scale: Integer,
   pub readonly accounts: List<Account>,
-  pub readonly leftovers: Integer,
+  pub readonly leftovers_weight: Integer,
   pub readonly to_come: Integer,
 }
   claim @scale.value() > 0
   // No order has more than its quantity.
   claim every account in @accounts { is_within_quantity(account, @scale.value()) }
   // No fish is counted twice or lost, and none is borrowed to make up the sum.
-  claim whole_packed(@accounts) + @leftovers.value() + @to_come.value()
+  claim whole_packed(@accounts) + @leftovers_weight.value() + @to_come.value()
     == @catch_weight * @scale.value()
-  claim @leftovers.value() >= 0 and @to_come.value() >= 0
+  claim @leftovers_weight.value() >= 0 and @to_come.value() >= 0
   claim every account in @accounts { account.whole.value() >= 0 }
 
 spec fn whole_packed(accounts: [Account]) -> Int { accounts.sum(account => account.whole.value()) }
@@ -84,7 +84,7 @@ pub fn Tally.new(orders: [Order], catch_weight: Kilos) -> Tally {
     catch_weight,
     scale: Integer.from_int(1),
     accounts: orders.map(order => Account { order, whole: Integer.from_int(0) }),
-    leftovers: Integer.from_int(0),
+    leftovers_weight: Integer.from_int(0),
     to_come: Integer.from_int(catch_weight),
   }
 }
@@ -197,7 +197,7 @@ pub fn Tally.after_stage(self, shares: Shares) -> Tally {
     catch_weight: @catch_weight,
     scale,
     accounts,
-    leftovers: length.add_parts(@leftovers, shares.leftovers),
+    leftovers_weight: length.add_parts(@leftovers_weight, shares.leftovers),
     to_come: length.add_parts(@to_come, shares.all_parts().neg()),
   }
 
@@ -271,5 +271,5 @@ pub fn Tally.leftovers_kg(self) -> Int {
     == (@catch_weight * @scale.value() - whole_packed(@accounts)).floor_div(@scale.value())
   claim result >= 0
 
-  round_down(@leftovers.add(@to_come), @scale)
+  round_down(@leftovers_weight.add(@to_come), @scale)
 }

@@ -12,7 +12,7 @@ type BadLine { message: Text }
 
 type Section = top | species | orders | mix
 
-// The words that begin a setting, and where its line belongs.
+// The words that begin a line such as "step 10 g", and where that line belongs.
 table Keyword | home: Str {
   step        | "above the first section"
   chutes      | "above the first section"

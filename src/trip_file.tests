@@ -166,7 +166,7 @@ test "a step is only read above the first section" {
   expect mistake_in(valid + "\nstep 10 g").starts_with("10: expected species")
 }
 
-test "a setting or a broken heading is a mistake on any line where it wouldn't take effect" {
+test "a keyword or a broken heading is a mistake on any line where it wouldn't take effect" {
   // Each has the numbers of the lines on which it may be at home.
   (start, home): (Str, List<Int>) = each(
     ("step", [1, 2]),
@@ -187,7 +187,7 @@ test "a setting or a broken heading is a mistake on any line where it wouldn't t
   }
 }
 
-test "a setting under [species] is told where it belongs" {
+test "a keyword under [species] is told where it belongs" {
   (line, home) =
     each(("Chutes 6", "above the first section"), ("catch 4 t", "under its [mix NAME]"))
   expect mistake_in(valid.replace("tusk", line))
