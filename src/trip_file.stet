@@ -19,6 +19,10 @@ table Keyword | home: Str {
   catch       | "under its [mix NAME]"
 }
 
+// A line, or a part of one. Names are kept and mistakes are quoted as `typed`. All else is read
+// from `seen`, so that two files which look the same mean the same.
+type Snippet { typed: Text, seen: Text }
+
 type Trim { species: Text, name: Text, yield: Percent }
 
 type Reader {
@@ -42,42 +46,48 @@ fn as_seen(text: Str) -> Text {
   unicode.words(visible).join(" ")
 }
 
+fn Snippet.new(text: Str) -> Snippet {
+  Snippet { typed: unicode.trim(text).replace("\t", " "), seen: as_seen(text) }
+}
+
 fn name_key(name: Str) -> Text { unicode.name_key(as_seen(name)) }
 
 fn is_same_name(first: Str, second: Str) -> Bool { name_key(first) == name_key(second) }
 
-fn read_band(text: Str) -> Band {
-  notation.read_band(as_seen(text)) else fail BadLine {
-    message: "'{text}' isn't a band like 1-2.5 kg, 400-600 g or 4+ kg "
+fn read_band(cell: Snippet) -> Band {
+  notation.read_band(cell.seen) else fail BadLine {
+    message: "'{cell.typed}' isn't a band like 1-2.5 kg, 400-600 g or 4+ kg "
       + "(lighter limit first, in whole grams, up to 1000 kg)",
   }
 }
 
-fn read_percent(text: Str) -> Percent {
-  notation.read_percent(as_seen(text)) else fail BadLine {
-    message: "'{text}' isn't a percentage like 66.7% (0.01% to 100%, with up to two decimals)",
+fn read_percent(cell: Snippet) -> Percent {
+  notation.read_percent(cell.seen) else fail BadLine {
+    message: "'{cell.typed}' isn't a percentage like 66.7% (0.01% to 100%, with up to two decimals)",
   }
 }
 
-fn read_kilos(text: Str) -> Kilos {
-  notation.read_kilos(as_seen(text)) else fail BadLine {
-    message: "'{text}' isn't a weight like 2.5 t or 800 kg "
+fn read_kilos(cell: Snippet) -> Kilos {
+  notation.read_kilos(cell.seen) else fail BadLine {
+    message: "'{cell.typed}' isn't a weight like 2.5 t or 800 kg "
       + "(1 kg to 100000 t, with no decimals in kg and up to three in t)",
   }
 }
 
-fn read_priority(text: Str) -> Priority {
-  if notation.read_whole_number(as_seen(text)) is some(number) and number >= 1 { return number }
-  if notation.is_too_large(as_seen(text)) {
-    fail BadLine { message: "'{text}' isn't a priority, since it's too large" }
+fn read_priority(cell: Snippet) -> Priority {
+  if notation.read_whole_number(cell.seen) is some(number) and number >= 1 { return number }
+  if notation.is_too_large(cell.seen) {
+    fail BadLine { message: "'{cell.typed}' isn't a priority, since it's too large" }
   }
 
-  fail BadLine { message: "'{text}' isn't a priority (a whole number, where 1 is the most urgent)" }
+  fail BadLine {
+    message: "'{cell.typed}' isn't a priority (a whole number, where 1 is the most urgent)",
+  }
 }
 
-fn read_chute_count(text: Str) -> ChuteCount {
-  if notation.read_whole_number(text) is some(number) and number >= 2 { return number }
-  if notation.is_too_large(text) {
+fn read_chute_count(count: Snippet) -> ChuteCount {
+  if notation.read_whole_number(count.seen) is some(number) and number >= 2 { return number }
+  if notation.is_too_large(count.seen) {
     fail BadLine { message: "the number of chutes is too large" }
   }
 
@@ -96,8 +106,8 @@ fn Reader.find_trim(self, species: Str, name: Str) -> Trim? {
   @trims.first_where(trim => trim.species == species and is_same_name(trim.name, name))
 }
 
-fn Reader.read_chutes(edit self, line: Str) {
-  lower = line.lower_ascii()
+fn Reader.read_chutes(edit self, line: Snippet) {
+  lower = line.seen.lower_ascii()
   count = lower.strip_prefix("chutes") else fail BadLine {
     message: "expected the number of chutes, as in 'chutes 6', or a heading such as [species]",
   }
@@ -106,18 +116,18 @@ fn Reader.read_chutes(edit self, line: Str) {
     fail BadLine { message: "the number of chutes is given twice" }
   }
 
-  @chutes = read_chute_count(count)
+  @chutes = read_chute_count(Snippet(count))
 }
 
-fn Reader.read_step(edit self, size: Str) {
+fn Reader.read_step(edit self, size: Snippet) {
   if @step is not none { fail BadLine { message: "the step is given twice" } }
-  @step = notation.read_step(size) else fail BadLine {
+  @step = notation.read_step(size.seen) else fail BadLine {
     message: "the step has to be a whole number of grams from 1 to 1000, as in 'step 10 g'",
   }
 }
 
-fn Reader.read_top(edit self, line: Str) {
-  if line.lower_ascii().strip_prefix("step") is some(size) { return @read_step(size) }
+fn Reader.read_top(edit self, line: Snippet) {
+  if line.seen.lower_ascii().strip_prefix("step") is some(size) { return @read_step(Snippet(size)) }
   @read_chutes(line)
 }
 
@@ -144,15 +154,15 @@ fn leading_keyword(line: Str) -> Keyword? {
 }
 
 // Nearly any line would do as a species, so one that belongs elsewhere could be lost unnoticed.
-fn refuse_if_misplaced(line: Str) {
-  if line.starts_with("[") {
+fn refuse_if_misplaced(line: Snippet) {
+  if line.seen.starts_with("[") {
     fail BadLine {
       message: "a line that begins with [ has to be a heading: "
         + "end it with ], as in [mix winter], and put any comment on a line of its own",
     }
   }
 
-  if leading_keyword(line) is some(keyword) {
+  if leading_keyword(line.seen) is some(keyword) {
     fail BadLine {
       message: "a line under [species] can't begin with '{keyword.name}': "
         + "move it {keyword.home}, or rename the species",
@@ -160,17 +170,17 @@ fn refuse_if_misplaced(line: Str) {
   }
 }
 
-fn Reader.read_species(edit self, line: Str, cells: [Str]) {
+fn Reader.read_species(edit self, line: Snippet, cells: [Snippet]) {
   refuse_if_misplaced(line)
   match cells {
-    [name] => _ = @add_species(name)
+    [name] => _ = @add_species(name.typed)
     [name, trim, yield] => {
-      species = @add_species(name)
-      if @find_trim(species, trim) is not none {
-        fail BadLine { message: "{species} already has a yield for {trim}" }
+      species = @add_species(name.typed)
+      if @find_trim(species, trim.typed) is not none {
+        fail BadLine { message: "{species} already has a yield for {trim.typed}" }
       }
 
-      @trims.push(Trim { species, name: trim, yield: read_percent(yield) })
+      @trims.push(Trim { species, name: trim.typed, yield: read_percent(yield) })
     }
     else => fail BadLine { message: "expected species | trim | yield, or a species alone" }
   }
@@ -180,21 +190,23 @@ fn wrong_order_columns() -> BadLine {
   BadLine { message: "expected order | buyer | species | trim | band | priority, and any quantity" }
 }
 
-fn Reader.read_order(edit self, cells: [Str]) {
+fn Reader.read_order(edit self, cells: [Snippet]) {
   [name, buyer, species_name, trim_name, band, priority_text] =
     cells.first_items(6) else fail wrong_order_columns()
   if cells.size > 7 { fail wrong_order_columns() }
-  if not @order_keys.add(name_key(name)) {
-    fail BadLine { message: "there's already an order {name}" }
+  if not @order_keys.add(name_key(name.typed)) {
+    fail BadLine { message: "there's already an order {name.typed}" }
   }
 
-  species = @listed_species(species_name)
-  trim = @find_trim(species, trim_name)
-    else fail BadLine { message: "{species} has no yield for '{trim_name}' under [species] above" }
+  species = @listed_species(species_name.typed)
+  trim = @find_trim(species, trim_name.typed) else fail BadLine {
+    message: "{species} has no yield for '{trim_name.typed}' under [species] above",
+  }
+
   priority = read_priority(priority_text)
   @orders.push(Order {
-    name,
-    buyer,
+    name: name.typed,
+    buyer: buyer.typed,
     species,
     trim: trim.name,
     yield: trim.yield,
@@ -206,29 +218,29 @@ fn Reader.read_order(edit self, cells: [Str]) {
 
 // Returns the rest of a line such as "catch 400 t". A line with columns is about a species,
 // whatever that's called.
-fn catch_weight_in(cells: [Str]) -> Text? {
+fn catch_weight_in(cells: [Snippet]) -> Snippet? {
   [cell] = cells else return none
-  (try as_seen(cell).lower_ascii().strip_prefix("catch")).trim()
+  Snippet(try cell.seen.lower_ascii().strip_prefix("catch"))
 }
 
-fn Reader.read_catch_weight(edit self, text: Str) {
+fn Reader.read_catch_weight(edit self, weight: Snippet) {
   edit mix = @mixes[@mixes.size - 1]
   if mix.catch_weight is not none {
     fail BadLine { message: "the catch of mix {mix.name} is given twice" }
   }
 
-  mix.catch_weight = read_kilos(text)
+  mix.catch_weight = read_kilos(weight)
 }
 
-fn Reader.read_mix_line(edit self, cells: [Str]) {
+fn Reader.read_mix_line(edit self, cells: [Snippet]) {
   if catch_weight_in(cells) is some(weight) { return @read_catch_weight(weight) }
   @read_share_line(cells)
 }
 
-fn Reader.read_share_line(edit self, cells: [Str]) {
+fn Reader.read_share_line(edit self, cells: [Snippet]) {
   [species_name, sizes, share] = cells
     else fail BadLine { message: "expected species | whole weights | share of the catch" }
-  species = @listed_species(species_name)
+  species = @listed_species(species_name.typed)
   band = read_band(sizes)
   end = band.end else fail BadLine { message: "a catch needs an upper weight, as in 4-10 kg" }
   edit mix = @mixes[@mixes.size - 1]
@@ -266,8 +278,25 @@ fn Reader.read_heading(edit self, heading: Str) {
 // An editor may start a new line at any of these, so an order after one doesn't look commented out.
 fn is_line_break(c: Char) -> Bool { c is '\n'..='\r' | '\u{85}' | '\u{2028}' | '\u{2029}' }
 
-fn control_character(c: Char) -> BadLine {
-  BadLine { message: "the line has a control character, U+{Int(c).hex(4).upper_ascii()}" }
+fn refuse_characters(line: Snippet, is_refused: fn(Char) -> Bool) {
+  found = line.typed.chars.first_where(is_refused) else return
+  fail BadLine { message: "the line has a control character, U+{Int(found).hex(4).upper_ascii()}" }
+}
+
+// Takes a line that begins with #.
+fn check_comment(line: Snippet) {
+  // Without the space, it could be a struck-out order or one that's named #1042.
+  if line.seen != "#" and not line.seen.starts_with("# ") {
+    fail BadLine { message: "a comment needs a space after its #" }
+  }
+
+  refuse_characters(line, is_line_break)
+}
+
+fn split_columns(line: Snippet) -> List<Snippet> {
+  cells = line.typed.split('|').map(cell => Snippet(cell))
+  if cells.any(cell => cell.seen.is_empty()) { fail BadLine { message: "a column is empty" } }
+  cells
 }
 
 fn Reader.read_line(edit self, raw_line: Str) {
@@ -277,34 +306,19 @@ fn Reader.read_line(edit self, raw_line: Str) {
     as_seen(raw_line) == "#" or as_seen(raw_line).starts_with("# ")
   }
 
-  spaced = raw_line.replace("\t", " ")
-  line = unicode.trim(spaced)
-  seen = as_seen(raw_line)
-  if seen.is_empty() { return }
-  if seen.starts_with("#") {
-    // Without the space, it could be a struck-out order or one that's named #1042.
-    if seen != "#" and not seen.starts_with("# ") {
-      fail BadLine { message: "a comment needs a space after its #" }
-    }
+  line = Snippet(raw_line)
+  if line.seen.is_empty() { return }
+  if line.seen.starts_with("#") { return check_comment(line) }
 
-    if line.chars.first_where(c => is_line_break(c)) is some(found) {
-      fail control_character(found)
-    }
-
-    return
+  refuse_characters(line, c => c.is_unsafe_to_print())
+  if line.seen.strip_prefix("[")?.strip_suffix("]") is some(heading) {
+    return @read_heading(heading)
   }
 
-  if line.chars.first_where(c => c.is_unsafe_to_print()) is some(found) {
-    fail control_character(found)
-  }
-
-  if seen.strip_prefix("[")?.strip_suffix("]") is some(heading) { return @read_heading(heading) }
-
-  cells = line.split('|').map(cell => unicode.trim(cell))
-  if cells.any(cell => as_seen(cell).is_empty()) { fail BadLine { message: "a column is empty" } }
+  cells = split_columns(line)
   match @section {
-    :top => @read_top(seen)
-    :species => @read_species(seen, cells)
+    :top => @read_top(line)
+    :species => @read_species(line, cells)
     :orders => @read_order(cells)
     :mix => @read_mix_line(cells)
   }
