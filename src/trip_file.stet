@@ -12,11 +12,12 @@ type BadLine { message: Text }
 
 type Section = top | species | orders | mix
 
-// The words that begin a line such as "step 10 g", and where that line belongs.
-table Keyword | home: Str {
-  step        | "above the first section"
-  chutes      | "above the first section"
-  catch       | "under its [mix NAME]"
+// The words that begin a line such as "step 10 g". `section` is the one that reads that line, and
+// `home` tells the foreman where that is.
+table Keyword | section: Section | home: Str {
+  step        | :top             | "above the first section"
+  chutes      | :top             | "above the first section"
+  catch       | :mix             | "under its [mix NAME]"
 }
 
 // A line, or a part of one. Names are kept and mistakes are quoted as `typed`. All else is read
@@ -106,17 +107,20 @@ fn Reader.find_trim(self, species: Str, name: Str) -> Trim? {
   @trims.first_where(trim => trim.species == species and is_same_name(trim.name, name))
 }
 
-fn Reader.read_chutes(edit self, line: Snippet) {
+// Returns the keyword that a line in lower case begins with, and the rest of the line.
+fn cut_keyword(lower: Str) -> (Keyword, Str)? {
+  keyword = try Keyword.all.first_where(candidate => lower.starts_with(candidate.name))
+  (keyword, lower[keyword.name.size..])
+}
+
+// Returns the line's keyword and its value, if this section reads them. Whatever follows a keyword
+// counts as its value, so "steps 10 g" is told what a step has to be.
+fn keyword_line(section: Section, line: Snippet) -> (Keyword, Snippet)? {
+  // In a mix, a line with columns is about a species, even one that's called Catchfish.
+  if section == :mix and line.seen.has('|') { return none }
   lower = line.seen.lower_ascii()
-  count = lower.strip_prefix("chutes") else fail BadLine {
-    message: "expected the number of chutes, as in 'chutes 6', or a heading such as [species]",
-  }
-
-  if @chutes is not none {
-    fail BadLine { message: "the number of chutes is given twice" }
-  }
-
-  @chutes = read_chute_count(Snippet(count))
+  (keyword, value) = try cut_keyword(lower)
+  if keyword.section == section { (keyword, Snippet(value)) } else { none }
 }
 
 fn Reader.read_step(edit self, size: Snippet) {
@@ -126,9 +130,29 @@ fn Reader.read_step(edit self, size: Snippet) {
   }
 }
 
-fn Reader.read_top(edit self, line: Snippet) {
-  if line.seen.lower_ascii().strip_prefix("step") is some(size) { return @read_step(Snippet(size)) }
-  @read_chutes(line)
+fn Reader.read_chutes(edit self, count: Snippet) {
+  if @chutes is not none {
+    fail BadLine { message: "the number of chutes is given twice" }
+  }
+
+  @chutes = read_chute_count(count)
+}
+
+fn Reader.read_catch_weight(edit self, weight: Snippet) {
+  edit mix = @mixes[@mixes.size - 1]
+  if mix.catch_weight is not none {
+    fail BadLine { message: "the catch of mix {mix.name} is given twice" }
+  }
+
+  mix.catch_weight = read_kilos(weight)
+}
+
+fn Reader.read_keyword(edit self, keyword: Keyword, value: Snippet) {
+  match keyword {
+    :step => @read_step(value)
+    :chutes => @read_chutes(value)
+    :catch => @read_catch_weight(value)
+  }
 }
 
 // Returns the species as it was first spelled.
@@ -144,13 +168,12 @@ fn Reader.add_species(edit self, name: Str) -> Text {
   name
 }
 
-// Returns the keyword that the line begins with, unless it's only the start of a longer word.
-fn leading_keyword(line: Str) -> Keyword? {
-  key = name_key(line)
-  Keyword.all.first_where(keyword => {
-    rest = key.strip_prefix(keyword.name) else return false
-    not (rest.chars.first() is some(next) and unicode.is_letter(next))
-  })
+// Returns the keyword that a line under [species] begins with. It's compared as names are, and the
+// start of a longer word doesn't count, since Catchfish and Steppe are fair names for a species.
+fn misplaced_keyword(line: Snippet) -> Keyword? {
+  key = name_key(line.seen)
+  (keyword, rest) = try cut_keyword(key)
+  if rest.chars.first() is some(next) and unicode.is_letter(next) { none } else { keyword }
 }
 
 // Nearly any line would do as a species, so one that belongs elsewhere could be lost unnoticed.
@@ -162,7 +185,7 @@ fn refuse_if_misplaced(line: Snippet) {
     }
   }
 
-  if leading_keyword(line.seen) is some(keyword) {
+  if misplaced_keyword(line) is some(keyword) {
     fail BadLine {
       message: "a line under [species] can't begin with '{keyword.name}': "
         + "move it {keyword.home}, or rename the species",
@@ -214,27 +237,6 @@ fn Reader.read_order(edit self, cells: [Snippet]) {
     priority,
     quantity: if cells.get(6) is some(cell) { read_kilos(cell) } else { none },
   })
-}
-
-// Returns the rest of a line such as "catch 400 t". A line with columns is about a species,
-// whatever that's called.
-fn catch_weight_in(cells: [Snippet]) -> Snippet? {
-  [cell] = cells else return none
-  Snippet(try cell.seen.lower_ascii().strip_prefix("catch"))
-}
-
-fn Reader.read_catch_weight(edit self, weight: Snippet) {
-  edit mix = @mixes[@mixes.size - 1]
-  if mix.catch_weight is not none {
-    fail BadLine { message: "the catch of mix {mix.name} is given twice" }
-  }
-
-  mix.catch_weight = read_kilos(weight)
-}
-
-fn Reader.read_mix_line(edit self, cells: [Snippet]) {
-  if catch_weight_in(cells) is some(weight) { return @read_catch_weight(weight) }
-  @read_share_line(cells)
 }
 
 fn Reader.read_share_line(edit self, cells: [Snippet]) {
@@ -316,11 +318,14 @@ fn Reader.read_line(edit self, raw_line: Str) {
   }
 
   cells = split_columns(line)
+  if keyword_line(@section, line) is some((keyword, value)) { return @read_keyword(keyword, value) }
   match @section {
-    :top => @read_top(line)
+    :top => fail BadLine {
+      message: "expected the number of chutes, as in 'chutes 6', or a heading such as [species]",
+    }
     :species => @read_species(line, cells)
     :orders => @read_order(cells)
-    :mix => @read_mix_line(cells)
+    :mix => @read_share_line(cells)
   }
 }
 
