@@ -14,14 +14,22 @@ fn read_scaled(text: Str, places: Int) -> Int? {
   "{whole}{fraction.pad_end(places, '0')}".parse_digits(10)
 }
 
-pub fn read_whole_number(text: Str) -> Int? { read_scaled(text, 0) }
+fn read_whole_number(text: Str) -> Int? { read_scaled(text, 0) }
 
-// Whether this is a whole number that's too large to read.
-pub fn is_too_large(text: Str) -> Bool {
+pub type BadCount = not_a_count | too_large
+
+// Reads a whole number that's at least `least`. It's only too large if an Int can't hold it.
+pub fn read_count(text: Str, least: Int) -> Int {
+  claim if succeeds { result >= least }
+
   digits = text.trim()
-  not digits.is_empty()
-    and digits.bytes.all(byte => byte.is_digit())
-    and read_whole_number(digits) is none
+  if digits.is_empty() or not digits.bytes.all(byte => byte.is_digit()) {
+    fail BadCount.not_a_count
+  }
+
+  count = digits.parse_digits(10) else fail BadCount.too_large
+  if count < least { fail BadCount.not_a_count }
+  count
 }
 
 // The sign is required, so that a yield of 0.67 isn't read as 0.67%.

@@ -65,6 +65,14 @@ test "a quantity or a catch that's unclear, too fine or out of range is refused"
   for text in out_of_range { expect read_kilos(text) is none }
 }
 
+test "a count is a whole number from its least up, and only digits can be too large" {
+  expect read_count(each("2", " 02 "), least: 2) == 2
+  expect read_count("9223372036854775807", least: 2) == Int.max_value()
+  expect read_count("9223372036854775808", least: 2) fails :too_large
+  text = each("1", "", "+2", "2,0", "2 3", "-99999999999999999999")
+  expect read_count(text, least: 2) fails :not_a_count
+}
+
 test "a range is printed with its last gram" {
   expect range_text(Range { low: 1500, end: 2999 }) == "1500 to 2998 g"
   expect range_text(Range { low: 1500, end: none }) == "1500 g and up"

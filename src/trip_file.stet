@@ -76,23 +76,14 @@ fn read_kilos(cell: Snippet) -> Kilos {
 }
 
 fn read_priority(cell: Snippet) -> Priority {
-  if notation.read_whole_number(cell.seen) is some(number) and number >= 1 { return number }
-  if notation.is_too_large(cell.seen) {
-    fail BadLine { message: "'{cell.typed}' isn't a priority, since it's too large" }
-  }
+  notation.read_count(cell.seen, least: 1) catch e {
+    why = match e {
+      :not_a_count => " (a whole number, where 1 is the most urgent)"
+      :too_large => ", since it's too large"
+    }
 
-  fail BadLine {
-    message: "'{cell.typed}' isn't a priority (a whole number, where 1 is the most urgent)",
+    fail BadLine { message: "'{cell.typed}' isn't a priority{why}" }
   }
-}
-
-fn read_chute_count(count: Snippet) -> ChuteCount {
-  if notation.read_whole_number(count.seen) is some(number) and number >= 2 { return number }
-  if notation.is_too_large(count.seen) {
-    fail BadLine { message: "the number of chutes is too large" }
-  }
-
-  fail BadLine { message: "the number of chutes has to be 2 or more, counting the leftovers" }
 }
 
 fn Reader.find_species(self, name: Str) -> Text? {
@@ -135,7 +126,14 @@ fn Reader.read_chutes(edit self, count: Snippet) {
     fail BadLine { message: "the number of chutes is given twice" }
   }
 
-  @chutes = read_chute_count(count)
+  @chutes = notation.read_count(count.seen, least: 2) catch e {
+    problem = match e {
+      :not_a_count => "has to be 2 or more, counting the leftovers"
+      :too_large => "is too large"
+    }
+
+    fail BadLine { message: "the number of chutes {problem}" }
+  }
 }
 
 fn Reader.read_catch_weight(edit self, weight: Snippet) {
