@@ -1,5 +1,5 @@
 // The grader as it's set up for one catch mix: what each chute takes, and which labels it carries.
-import ./search { Span }
+import ./pieces { Span }
 import ./trip { ChuteCount, Order, Trip }
 import ./weights { Range, Step, is_in, is_on_steps, trims_into }
 
