@@ -1,11 +1,10 @@
 // Scores a choice of chutes by the aims in README.md.
 import big { Integer }
 import ./forecast { Amount }
-import ./pieces { Run }
-import ./trip { Priority }
+import ./pieces { Cut, Run }
 
-// An order's rank is its place by priority, and then by its line in the file. Its level is its
-// priority's place among the priorities in use. `digit_bits` is the width of a digit of `by_order`.
+// An order's level is its priority's place among the priorities in use, and `level_of` has each
+// rank's. `digit_bits` is the width of a digit of `by_order`.
 pub type Ranking { level_of: List<Size>, levels: Size, digit_bits: Size }
 
 // What a level gets. Each field is one of the aims, and counts before the next.
@@ -33,11 +32,14 @@ pub type Score {
   pieces: List<Int>,
 }
 
-pub fn Ranking.new(priorities: [Priority], most_for_an_order: Amount) -> Ranking {
-  var distinct = copy priorities
+pub fn Ranking.new(cut: Cut) -> Ranking {
+  var distinct = copy cut.priorities
   distinct.dedup()
   level_of: List<Size> =
-    priorities.map(priority => distinct.partition_point(other => other < priority))
+    cut.priorities.map(priority => distinct.partition_point(other => other < priority))
+
+  // No order counts more of a piece than its most urgent taker does.
+  most_for_an_order = forecast.total(cut.pieces.map(piece => piece.takers[0].amount))
   Ranking { level_of, levels: distinct.size, digit_bits: most_for_an_order.magnitude.bit_length() }
 }
 

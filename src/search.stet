@@ -2,7 +2,6 @@
 //
 // The search walks through the pieces and keeps the best draft for each state that could matter
 // later, so its answer is the best there is.
-import ./forecast { Forecast }
 import ./pieces { Run, Span, cut_into_pieces }
 import ./scoring { Ranking, Score }
 import ./trip { Mix, Trip }
@@ -97,13 +96,9 @@ pub fn best_spans(trip: Trip, mix: Mix, chutes: Int) -> List<Span> {
   claim result.size <= chutes
   claim every span in result { is_on_steps(span.range, trip.step) }
 
-  // An order that the grader can't be set for takes no part.
-  ranked = trip.ranked_orders().filter(order => order.settable_range(trip.step) is not none)
-  pieces = cut_into_pieces(trip.species, ranked, trip.step, Forecast(mix))
-
-  // No order counts more of a piece than its most urgent taker does.
-  most_for_an_order = forecast.total(pieces.map(piece => piece.takers[0].amount))
-  ranking = Ranking(ranked.map(order => order.priority), most_for_an_order)
+  cut = cut_into_pieces(trip, mix)
+  ranking = Ranking(cut)
+  pieces = cut.pieces
 
   // The drafts at an index have decided all the pieces before it.
   var decided = List.filled(pieces.size + 1, Drafts())
