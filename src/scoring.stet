@@ -20,9 +20,9 @@ type Supply {
   by_order: Integer,
 }
 
-// What a chute adds to a level's supply. `fed` has the ranks of the orders that it gives some
-// catch.
-type Gain { first_call: Amount, fed: List<Size>, packable: Amount, by_order: Integer }
+// What a chute would supply to a level if it were the only one. `fed` has the ranks of the orders
+// that it serves, so that those which an earlier chute serves too aren't counted twice.
+type Gain { supply: Supply, fed: List<Size> }
 
 // What some chutes are worth. Scores are compared entry by entry, and the first difference decides.
 pub type Score {
@@ -43,30 +43,32 @@ pub fn Ranking.new(cut: Cut) -> Ranking {
   Ranking { level_of, levels: distinct.size, digit_bits: most_for_an_order.magnitude.bit_length() }
 }
 
-pub fn Ranking.empty_score(self) -> Score {
+fn no_supply() -> Supply {
   zero = forecast.nothing()
-  supply = Supply { first_call: zero, served: 0, packable: zero, by_order: zero }
+  Supply { first_call: zero, served: 0, packable: zero, by_order: zero }
+}
+
+pub fn Ranking.empty_score(self) -> Score {
   Score {
-    supplies: List.filled(@levels, Frozen.of(supply)),
+    supplies: List.filled(@levels, Frozen.of(no_supply())),
     pieces: List.filled(@level_of.size, 0),
   }
 }
 
 // Returns what a chute for this run adds to each level.
 pub fn Ranking.gains(self, run: Run) -> List<Gain> {
-  zero = forecast.nothing()
-  var gains =
-    List.filled(@levels, Gain { first_call: zero, fed: [], packable: zero, by_order: zero })
+  var gains = List.filled(@levels, Gain { supply: no_supply(), fed: [] })
   first = run.takers[0]
-  gains[@level_of[first.rank]].first_call = first.amount
+  gains[@level_of[first.rank]].supply.first_call = first.amount
   for taker in run.takers {
     if taker.amount.is_zero() { continue }
     level = @level_of[taker.rank]
     last_rank = @level_of.partition_point(other => other <= level) - 1
-    edit gain = gains[level]
-    gain.fed.push(taker.rank)
-    gain.packable = gain.packable.add(taker.amount)
-    gain.by_order = gain.by_order.add(taker.amount.shl(@digit_bits * (last_rank - taker.rank)))
+    gains[level].fed.push(taker.rank)
+    edit supply = gains[level].supply
+    supply.served += 1
+    supply.packable = supply.packable.add(taker.amount)
+    supply.by_order = supply.by_order.add(taker.amount.shl(@digit_bits * (last_rank - taker.rank)))
   }
 
   gains
@@ -76,10 +78,10 @@ pub fn Ranking.gains(self, run: Run) -> List<Gain> {
 fn with_gain(supply: Frozen<Supply>, gain: Gain, already_served: [Size]) -> Frozen<Supply> {
   if gain.fed.is_empty() { return supply }
   Frozen.of(Supply {
-    first_call: supply.first_call.add(gain.first_call),
-    served: supply.served + gain.fed.count(rank => not already_served.has(rank)),
-    packable: supply.packable.add(gain.packable),
-    by_order: supply.by_order.add(gain.by_order),
+    first_call: supply.first_call.add(gain.supply.first_call),
+    served: supply.served + gain.supply.served - gain.fed.count(rank => already_served.has(rank)),
+    packable: supply.packable.add(gain.supply.packable),
+    by_order: supply.by_order.add(gain.supply.by_order),
   })
 }
 
@@ -107,7 +109,12 @@ pub fn Score.falls_short(self, rival: Score, gains: [Gain], already_served: [Siz
   for level, gain in gains {
     supply = @supplies[level]
     rival_supply = rival.supplies[level].value
-    if supply.first_call.add(gain.first_call).compare(rival_supply.first_call) < 0 { return true }
+
+    // This repeats the first test of `compare` for speed, since it spares building a whole Supply.
+    // Without it, large trips take up to a quarter longer.
+    first_call = supply.first_call.add(gain.supply.first_call)
+    if first_call.compare(rival_supply.first_call) < 0 { return true }
+
     lead = with_gain(supply, gain, already_served).value.compare(rival_supply)
     if lead != 0 { return lead < 0 }
   }
