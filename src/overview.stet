@@ -1,12 +1,14 @@
 // The foreman's sheet: the grader's settings, what each order gets, and which orders get nothing.
 // A mix that's planned in stages has one for each stage, and then its plan.
 import unicode
+import ./grader { Chute }
 import ./notation { band_text, range_text }
 import ./plan { Plan, Schedule }
 import ./setup { Setup }
-import ./shortage { Unserved }
+import ./shortage { NoFish, Unserved }
 import ./tally { Account }
 import ./trip { Order }
+import ./weights { Step }
 
 const legend = """
   Shares are of the expected catch. First: the order has first call on these fish. Later: it gets
@@ -73,38 +75,42 @@ fn orders_table(setup: Setup) -> Text {
 
 fn with_priority(order: Order) -> Text { "{order.name} (priority {order.priority})" }
 
-fn explanation(setup: Setup, unserved: Unserved) -> Text {
-  order = unserved.order
-  var text = "{with_priority(order)}: {order.product()} for {order.buyer}\n"
-  if unserved.is_too_narrow {
-    text += "  Displaced by the grader's step of {setup.trip.step} g: no range that it can be set to "
-      + "fits in {range_text(order.whole_range())}.\n"
-  }
+fn rival_line(chute: Chute) -> Text {
+  rival = chute.labels[0]
+  "  Displaced by {with_priority(rival)}, whose grade {band_text(rival.band)} "
+    + "takes {range_text(chute.range)} on chute {chute.number}.\n"
+}
 
-  for chute in unserved.rivals {
-    rival = chute.labels[0]
-    text += "  Displaced by {with_priority(rival)}, whose grade {band_text(rival.band)} "
-      + "takes {range_text(chute.range)} on chute {chute.number}.\n"
-  }
+fn last_served_line(orders: [Order]) -> Text {
+  if orders.is_empty() { return "" }
+  winners = orders.map(order => with_priority(order)).join(" and ")
+  "  Displaced by {winners}, which got the last free chute.\n"
+}
 
-  if not unserved.last_served.is_empty() {
-    winners = unserved.last_served.map(winner => with_priority(winner)).join(" and ")
-    text += "  Displaced by {winners}, which got the last free chute.\n"
-  }
-
-  if setup.forecast.amount(order.species, order.whole_range()).is_zero() {
-    text += "  This mix expects no fish in its band.\n"
-  } else if order.settable_range(setup.trip.step) is some(narrowed)
-      and setup.forecast.amount(order.species, narrowed).is_zero() {
-    text += "  This mix expects no fish in {range_text(narrowed)}, "
+fn no_fish_line(no_fish: NoFish?) -> Text {
+  match no_fish {
+    none => ""
+    some(:in_band) => "  This mix expects no fish in its band.\n"
+    some(:in_settable_range(range)) => "  This mix expects no fish in {range_text(range)}, "
       + "which is all that the step leaves of its band.\n"
   }
+}
 
-  text
+fn explanation(unserved: Unserved, step: Step) -> Text {
+  order = unserved.order
+  displaced = match unserved.cause {
+    :too_narrow => "  Displaced by the grader's step of {step} g: no range that it can be set to "
+      + "fits in {range_text(order.whole_range())}.\n"
+    :crowded_out(rivals, last_served) =>
+      rivals.map(chute => rival_line(chute)).join("") + last_served_line(last_served)
+  }
+
+  "{with_priority(order)}: {order.product()} for {order.buyer}\n"
+    + "{displaced}{no_fish_line(unserved.no_fish)}"
 }
 
 pub fn text(setup: Setup) -> Text {
-  explanations = setup.unserved.map(unserved => explanation(setup, unserved)).join("")
+  explanations = setup.unserved.map(unserved => explanation(unserved, setup.trip.step)).join("")
   ending = if setup.unserved.is_empty() {
     "Every order has a chute.\n"
   } else {

@@ -290,7 +290,10 @@ fn expect_true_overview(drawn: DrawnTrip) {
 
     // Who got the last chute is proved, and compared with a smaller grader in shortage.tests.
     winners = ranked.filter(other => {
-      setup.unserved.any(unserved => unserved.last_served.any(winner => winner.name == other.name))
+      setup.unserved.any(unserved => {
+        unserved.cause is :crowded_out(_, last_served)
+          and last_served.any(winner => winner.name == other.name)
+      })
     })
 
     if not winners.is_empty() {

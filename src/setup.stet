@@ -35,7 +35,7 @@ pub type Setup {
   // The chutes, their labels and the shortages are all those of this trip.
   claim @grader.leftovers_chute == @trip.chutes
   claim every chute in @grader.chutes { is_labeled_from(chute, @trip.orders) }
-  claim @unserved == shortage.find_unserved(@trip, @mix, @grader)
+  claim @unserved == shortage.find_unserved(@trip, @mix, @forecast, @grader)
 
 spec fn sends_each_fish_once(settings: [Setting], species: [Text]) -> Bool {
   every name: Text {
@@ -90,14 +90,15 @@ pub fn Setup.new(trip: Trip, mix: Mix, stage: Int? = none) -> Setup {
   claim result.trip == trip and result.mix == mix and result.stage == stage
 
   grader = Grader(trip, search.best_spans(trip, mix, trip.chutes - 1))
+  expected = Forecast(mix)
   Setup {
     trip,
     mix,
     stage,
-    forecast: Forecast(mix),
+    forecast: expected,
     grader,
     settings: all_settings(trip, grader),
-    unserved: shortage.find_unserved(trip, mix, grader),
+    unserved: shortage.find_unserved(trip, mix, expected, grader),
     code: code_for(grader),
   }
 }
@@ -128,14 +129,19 @@ pub fn Setup.first_call(self, order: Order) -> Amount {
 // an order that got the last chute has a chute.
 pub proof fn blame_is_fair(setup: Setup) {
   claim every unserved in setup.unserved {
-    every chute in unserved.rivals {
-      setup.grader.chutes.has(chute) and not grader.fits(unserved.order, chute.species, chute.range)
+    if unserved.cause is :crowded_out(rivals, _) {
+      every chute in rivals {
+        setup.grader.chutes.has(chute)
+          and not grader.fits(unserved.order, chute.species, chute.range)
+      }
     }
   }
 
   claim every unserved in setup.unserved {
-    every order in unserved.last_served {
-      order != unserved.order and setup.grader.chutes.any(chute => chute.labels.has(order))
+    if unserved.cause is :crowded_out(_, last_served) {
+      every order in last_served {
+        order != unserved.order and setup.grader.chutes.any(chute => chute.labels.has(order))
+      }
     }
   }
 }
@@ -143,7 +149,7 @@ pub proof fn blame_is_fair(setup: Setup) {
 // The step is blamed exactly when the buyer would refuse a fish of every range that can be set.
 pub proof fn step_is_blamed_fairly(setup: Setup) {
   claim every unserved in setup.unserved {
-    unserved.is_too_narrow != any range: Range {
+    (unserved.cause is :too_narrow) != any range: Range {
       is_on_steps(range, setup.trip.step)
         and grader.fits(unserved.order, unserved.order.species, range)
     }

@@ -1,18 +1,22 @@
-// Finds the orders that got no chute, and what displaced them.
+// Finds the orders that got no chute, and why.
+import ./forecast { Forecast }
 import ./grader { Chute, Grader, accepts, takes }
 import ./search
 import ./trip { Mix, Order, Trip }
-import ./weights { Range, is_in }
+import ./weights { Range, Step, is_in }
 
-// `rivals` are the chutes that take some of the order's fish, in a range that its grade doesn't
-// contain. `last_served` are the orders that would lose fish if a chute were freed for this one.
-// Neither is to blame if its band is too narrow to hold one of the grader's steps.
-pub data Unserved {
-  order: Order,
-  is_too_narrow: Bool,
-  rivals: List<Chute>,
-  last_served: List<Order>,
-}
+// What displaced an order.
+pub type Cause =
+  // Its band holds none of the grader's steps, so no other order and no extra chute would matter.
+  | too_narrow
+  // `rivals` are the chutes that take some of its fish, in a range that its grade doesn't contain.
+  // `last_served` are the orders that would lose fish if a chute were freed for it.
+  | crowded_out(rivals: List<Chute>, last_served: List<Order>)
+
+// Where the mix expects no fish, if that means that no chute could get an order any of the catch.
+pub type NoFish = in_band | in_settable_range(Range)
+
+pub data Unserved { order: Order, cause: Cause, no_fish: NoFish? }
 
 // Whether the chute takes a fish that the buyer would accept.
 pub spec fn competes_with(chute: Chute, order: Order) -> Bool {
@@ -99,57 +103,50 @@ fn find_rivals(grader: Grader, order: Order) -> List<Chute> {
   grader.chutes.filter(chute => chute.takes_from(order.species, order.whole_range()))
 }
 
-pub fn find_unserved(trip: Trip, mix: Mix, grader: Grader) -> List<Unserved> {
-  // An order is named exactly when no chute carries its label, and never without a cause.
+fn find_cause(order: Order, step: Step, grader: Grader, last_served: [Order]) -> Cause {
+  if order.settable_range(step) is none { return :too_narrow }
+  rivals = find_rivals(grader, order)
+  if rivals.is_empty() and last_served.is_empty() {
+    panic("the search left an order unserved that a spare chute could serve")
+  }
+
+  :crowded_out(rivals, last_served)
+}
+
+fn find_no_fish(order: Order, step: Step, expected: Forecast) -> NoFish? {
+  if expected.amount(order.species, order.whole_range()).is_zero() { return :in_band }
+  range = try order.settable_range(step)
+  if expected.amount(order.species, range).is_zero() { :in_settable_range(range) } else { none }
+}
+
+// `expected` is the mix's forecast.
+pub fn find_unserved(trip: Trip, mix: Mix, expected: Forecast, grader: Grader) -> List<Unserved> {
+  // An order is named exactly when no chute carries its label.
   claim every order in trip.orders {
     result.any(unserved => unserved.order == order)
       != grader.chutes.any(chute => chute.labels.has(order))
   }
 
   claim every unserved in result { trip.orders.has(unserved.order) }
-  claim every unserved in result {
-    unserved.is_too_narrow == (unserved.rivals.size + unserved.last_served.size == 0)
-  }
 
+  // Each has its true cause, and none is crowded out by nobody.
   claim every unserved in result {
-    unserved.is_too_narrow == (unserved.order.settable_range(trip.step) is none)
-  }
-
-  claim every unserved in result {
-    unserved.is_too_narrow
-      or unserved.rivals == grader.chutes.filter(chute => competes_with(chute, unserved.order))
-  }
-
-  claim every unserved in result {
-    unserved.is_too_narrow
-      or are_last_served(
-        unserved.last_served,
-        trip,
-        grader,
-        grader_without_last_chute(trip, mix, grader),
-      )
+    match unserved.cause {
+      :too_narrow => unserved.order.settable_range(trip.step) is none
+      :crowded_out(rivals, last_served) => unserved.order.settable_range(trip.step) is not none
+        and rivals.size + last_served.size > 0
+        and rivals == grader.chutes.filter(chute => competes_with(chute, unserved.order))
+        and are_last_served(last_served, trip, grader, grader_without_last_chute(trip, mix, grader))
+    }
   }
 
   orders = trip.ranked_orders().filter(order => chutes_for(grader, order).is_empty())
   if orders.is_empty() { return [] }
 
   last_served = find_last_served(trip, grader, grader_without_last_chute(trip, mix, grader))
-  var found = List<Unserved>()
-  for at, order in orders {
-    invariant found.size == at and every i in 0..at { found[i].order == orders[i] }
-
-    if order.settable_range(trip.step) is none {
-      found.push(Unserved { order, is_too_narrow: true, rivals: [], last_served: [] })
-      continue
-    }
-
-    rivals = find_rivals(grader, order)
-    if rivals.is_empty() and last_served.is_empty() {
-      panic("the search left an order unserved that a spare chute could serve")
-    }
-
-    found.push(Unserved { order, is_too_narrow: false, rivals, last_served })
-  }
-
-  found
+  orders.map(order => Unserved {
+    order,
+    cause: find_cause(order, trip.step, grader, last_served),
+    no_fish: find_no_fish(order, trip.step, expected),
+  })
 }

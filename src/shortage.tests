@@ -2,16 +2,16 @@ import ./samples { SmallTrip, best_grader, counted_fish, heaviest_edge, small_st
 import ./weights { Step }
 
 fn unserved_in(trip: Trip) -> List<Unserved> {
-  find_unserved(trip, trip.mixes[0], best_grader(trip))
+  find_unserved(trip, trip.mixes[0], Forecast(trip.mixes[0]), best_grader(trip))
 }
 
 // Returns a line for each unserved order, with its rival chutes and who got the last chute.
 fn explained(chutes: Int, orders: [Str], step: Step = 1) -> List<Text> {
   unserved_in(Trip { ..trip_with(chutes, orders), step }).map(unserved => {
-    rivals = unserved.rivals.map(chute => "{chute.number}").join(" ")
-    last = unserved.last_served.map(order => order.name).join(" ")
-    narrow = if unserved.is_too_narrow { ", too narrow" } else { "" }
-    "{unserved.order.name}: rivals ({rivals}), last ({last}){narrow}"
+    name = unserved.order.name
+    :crowded_out(rivals, last_served) = unserved.cause else return "{name}: too narrow"
+    numbers = rivals.map(chute => "{chute.number}").join(" ")
+    "{name}: rivals ({numbers}), last ({last_served.map(order => order.name).join(" ")})"
   })
 }
 
@@ -42,8 +42,8 @@ test "a chute that was cut off for an order counts as that order's" {
 
 test "no other order is blamed for a band that holds no whole step, however many chutes there are" {
   orders = ["A | x | cod | round | 1010-1090 g | 1", "B | x | cod | round | 1-2 kg | 2"]
-  expect explained(each(2, 9), orders, step: 50) == ["A: rivals (), last (), too narrow"]
-  expect explained(each(2, 9), orders[..1], step: 50) == ["A: rivals (), last (), too narrow"]
+  expect explained(each(2, 9), orders, step: 50) == ["A: too narrow"]
+  expect explained(each(2, 9), orders[..1], step: 50) == ["A: too narrow"]
 }
 
 test "a chute displaces an order if it takes any fish of its exact band" {
@@ -55,8 +55,9 @@ test "whatever is blamed really has a chute" (small: SmallTrip) {
   trip = small.trip(each(small_steps))
   grader = best_grader(trip)
   for unserved in unserved_in(trip) {
-    expect unserved.last_served.all(order => not chutes_for(grader, order).is_empty())
-    expect unserved.rivals.all(chute => not chute.labels.has(unserved.order))
+    :crowded_out(rivals, last_served) = unserved.cause else continue
+    expect last_served.all(order => not chutes_for(grader, order).is_empty())
+    expect rivals.all(chute => not chute.labels.has(unserved.order))
   }
 }
 
@@ -72,7 +73,8 @@ test "an expected order isn't left for the leftovers while a less urgent one has
       fish += counted_fish(trip, order.priority, order.species, grams)
     }
 
-    if unserved.rivals.is_empty() and fish > 0 {
+    has_rivals = unserved.cause is :crowded_out(rivals, _) and not rivals.is_empty()
+    if not has_rivals and fish > 0 {
       expect best_grader(trip).chutes.all(chute => chute.labels[0].priority <= order.priority)
     }
   }
@@ -106,6 +108,6 @@ test "the last chute went to the orders that lose fish on a grader with one fewe
   })
 
   for unserved in unserved_in(trip) {
-    expect unserved.last_served == if unserved.is_too_narrow { [] } else { losers }
+    if unserved.cause is :crowded_out(_, last_served) { expect last_served == losers }
   }
 }
