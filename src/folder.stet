@@ -1,5 +1,6 @@
 // Saves the sheets, in a folder for each catch mix, and finds those left by other runs.
 import io
+import system
 import ./plan { Schedule }
 import ./sheets { Place, Sheet }
 
@@ -24,22 +25,35 @@ pub fn save(out: Path, schedules: [Schedule], source: Path) -> List<Warning> {
   }
 
   io.make_folders(out)
+
+  // Runs take turns by locking the folder itself. Without the slash, `lock` would create a file of
+  // that name if the folder had just been removed.
   _lock = io.lock("{out}/")
   for schedule in schedules { refuse_links(schedule, out) }
 
+  opened = io.Folder.open_to_read(out)
   for schedule in schedules {
     mix_folder = folder_of(schedule, out)
     io.make_folders(mix_folder)
-    save_mix(mix_folder, find_stage_folders(mix_folder), sheets.all_for(schedule), source)
+    old_stages = find_stages(opened, schedule.mix_name(), :folder)
+    save_mix(mix_folder, old_stages, sheets.all_for(schedule), source)
   }
 
   find_old_sheets(out, schedules) catch e { [:not_looked_through(e)] }
 }
 
-// Returns the names to look for stages by, in a folder that lists these. Only on a disk that
-// ignores case does stage-2 then lead to one that's listed as Stage-2.
-fn stage_names(listed: [Text]) -> List<Text> {
-  listed.map(name => name.lower_ascii()).filter(name => sheets.is_stage_folder(name))
+// Returns the stage names in a mix's folder that lead to this kind of thing. No link is followed.
+fn find_stages(out: io.Folder, mix: Str, kind: system.FileKind) -> List<Text> {
+  claim never uses files except [files.read]
+  claim if succeeds {
+    every name in result { sheets.is_stage_folder(name) }
+  }
+
+  // Each is looked up in lower case, so Stage-2 only counts on a disk that ignores case.
+  out.list_names(mix)
+    .map(name => name.lower_ascii())
+    .filter(name => sheets.is_stage_folder(name))
+    .filter(name => out.stat("{mix}/{name}")?.kind == kind)
 }
 
 // Through a link, saving one mix or stage could replace or remove another's sheets.
@@ -49,20 +63,9 @@ fn refuse_links(schedule: Schedule, out: Path) {
   stat = opened.stat(mix) else return
   if stat.kind == :link { fail FolderIsLink { path: mix } }
   if stat.kind != :folder { return }
-  for stage in stage_names(opened.list_names(mix)) {
-    path = "{mix}/{stage}"
-    if opened.stat(path)?.kind == :link { fail FolderIsLink { path } }
+  if find_stages(opened, mix, :link).first() is some(stage) {
+    fail FolderIsLink { path: "{mix}/{stage}" }
   }
-}
-
-// Returns the names of the stage folders that a mix's folder has.
-fn find_stage_folders(folder: Path) -> List<Text> {
-  claim never uses files except [files.read]
-  claim if succeeds {
-    every name in result { sheets.is_stage_folder(name) }
-  }
-
-  stage_names(io.list_names(folder)).filter(name => io.stat(inside(folder, name))?.kind == :folder)
 }
 
 spec fn is_at(file: Path, folder: Path, places: [Place]) -> Bool {
@@ -159,15 +162,13 @@ fn is_other_folder(stat: io.Stat, written: [io.Stat]) -> Bool {
   stat.kind == :folder and not written.any(other => other.is_same_file(stat))
 }
 
-fn holds_sheets(out: io.Folder, name: Str) -> Bool {
-  sheets.Kind.all.any(kind => out.stat("{name}/{kind.file_name}")?.kind == :file)
+// Whether a sheet is directly in a mix's folder, or in this stage folder of it.
+fn holds_sheets(out: io.Folder, mix: Str, stage_folder: Text?) -> Bool {
+  folder = if stage_folder is some(stage) { "{mix}/{stage}" } else { "{mix}" }
+  sheets.places_in(stage_folder).any(place => out.stat("{folder}/{place.file_name}")?.kind == :file)
 }
 
-// Whether the folder holds any of the four sheets, a plan or a stage's sheets.
-fn holds_old_sheets(out: io.Folder, name: Str) -> Bool {
-  if holds_sheets(out, name) { return true }
-  if out.stat("{name}/{sheets.plan_file_name}")?.kind == :file { return true }
-  stage_names(out.list_names(name)).any(stage => {
-    out.stat("{name}/{stage}")?.kind == :folder and holds_sheets(out, "{name}/{stage}")
-  })
+fn holds_old_sheets(out: io.Folder, mix: Str) -> Bool {
+  holds_sheets(out, mix, none)
+    or find_stages(out, mix, :folder).any(stage => holds_sheets(out, mix, stage))
 }

@@ -9,21 +9,19 @@ import ./plan { Schedule }
 import ./setup { Setup }
 import ./trip { Order }
 
-pub table Kind | file_name: Str {
-  overview     | "overview.txt"
-  cards        | "cards.txt"
-  labels       | "labels.txt"
-  settings     | "settings.csv"
+table Kind | file_name: Str {
+  overview | "overview.txt"
+  cards    | "cards.txt"
+  labels   | "labels.txt"
+  settings | "settings.csv"
 }
-
-pub const plan_file_name = "plan.txt"
 
 // Where a sheet is kept in its mix's folder.
 pub data Place { stage_folder: Text?, file_name: Text }
 
 pub data Sheet { place: Place, text: Text }
 
-fn plan_place() -> Place { Place { stage_folder: none, file_name: plan_file_name } }
+fn plan_place() -> Place { Place { stage_folder: none, file_name: "plan.txt" } }
 
 pub fn is_stage_folder(name: Str) -> Bool {
   number = name.strip_prefix("stage-") else return false
@@ -50,6 +48,15 @@ pub fn all_places(stage_folders: [Text]) -> List<Place> {
   }
 
   places
+}
+
+// Returns the places that are directly in one stage folder, or for none in the mix's own. They're
+// in the order that they're saved, so the plan is last.
+pub fn places_in(stage_folder: Text?) -> List<Place> {
+  places = all_places(if stage_folder is some(name) { [name] } else { [] })
+  places
+    .filter(place => place.stage_folder == stage_folder)
+    .sorted_by(place => place == plan_place())
 }
 
 const cut_line = "-".repeat(60) + "\n"

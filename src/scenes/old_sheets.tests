@@ -136,6 +136,17 @@ test "a folder that can't be looked into is warned of, and hides no other" with 
   })
 }
 
+test "a folder is warned about as soon as a sheet is found, though the rest is denied"
+    with scenarios {
+  (found, denied) =
+    each(("settings.csv", "plan.txt"), ("stage-1/cards.txt", "stage-2/overview.txt"))
+  with_tool(() => {
+    for path in [found, denied] { write_file("out/autumn/{path}", "old") }
+    main_host().edit_disk(disk => { disk.denied = ["out/autumn/{denied}"] })
+    expect run_command("trip -o out").stderr == old_sheets_in("out/autumn")
+  })
+}
+
 test "an output folder that can't be looked through is warned of instead" with scenarios {
   with_tool(() => {
     write_file("out/autumn/overview.txt", "old")
