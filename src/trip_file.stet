@@ -47,9 +47,7 @@ fn as_seen(text: Str) -> Text {
   unicode.words(visible).join(" ")
 }
 
-fn Snippet.new(text: Str) -> Snippet {
-  Snippet { typed: unicode.trim(text).replace("\t", " "), seen: as_seen(text) }
-}
+fn Snippet.new(text: Str) -> Snippet { Snippet { typed: unicode.trim(text), seen: as_seen(text) } }
 
 fn name_key(name: Str) -> Text { unicode.name_key(as_seen(name)) }
 
@@ -337,7 +335,8 @@ fn without_pasted_marks(text: Str) -> Text {
 
 pub fn read(text: Str) -> Trip {
   var reader = Reader {}
-  for index, line in without_pasted_marks(text).trim_prefix("\u{feff}").lines() {
+  plain = without_pasted_marks(text).replace("\t", " ")
+  for index, line in plain.trim_prefix("\u{feff}").lines() {
     reader.read_line(line) catch e { fail Mistake { line: index + 1, message: e.message } }
   }
 
