@@ -7,11 +7,9 @@ import ./pieces { Cut, Run }
 // rank's. `digit_bits` is the width of a digit of `by_order`.
 pub type Ranking { level_of: List<Size>, levels: Size, digit_bits: Size }
 
-// What a level gets. Each field is one of the aims, and counts before the next.
-type Supply {
+// The amounts of catch that a level's aims look at. Those of several chutes simply add up.
+type Amounts {
   first_call: Amount,
-  // How many of its orders get some catch.
-  served: Int,
   // The catch that its orders may pack, added up over them.
   packable: Amount,
   // The catch that each may pack, as the digits of one number, with the first order's highest. A
@@ -20,9 +18,12 @@ type Supply {
   by_order: Integer,
 }
 
-// What a chute would supply to a level if it were the only one. `fed` has the ranks of the orders
-// that it serves, so that those which an earlier chute serves too aren't counted twice.
-type Gain { supply: Supply, fed: List<Size> }
+// What a level gets. `served` is how many of its orders get some catch.
+type Supply { amounts: Amounts, served: Int }
+
+// What a chute adds to a level's supply. `fed` has the ranks of the orders that it gives some
+// catch, and isn't a count because an earlier chute may serve some of them too.
+type Gain { amounts: Amounts, fed: List<Size> }
 
 // What some chutes are worth. Scores are compared entry by entry, and the first difference decides.
 pub type Score {
@@ -43,32 +44,40 @@ pub fn Ranking.new(cut: Cut) -> Ranking {
   Ranking { level_of, levels: distinct.size, digit_bits: most_for_an_order.magnitude.bit_length() }
 }
 
-fn no_supply() -> Supply {
+fn no_amounts() -> Amounts {
   zero = forecast.nothing()
-  Supply { first_call: zero, served: 0, packable: zero, by_order: zero }
+  Amounts { first_call: zero, packable: zero, by_order: zero }
+}
+
+fn Amounts.plus(self, more: Amounts) -> Amounts {
+  Amounts {
+    first_call: @first_call.add(more.first_call),
+    packable: @packable.add(more.packable),
+    by_order: @by_order.add(more.by_order),
+  }
 }
 
 pub fn Ranking.empty_score(self) -> Score {
   Score {
-    supplies: List.filled(@levels, Frozen.of(no_supply())),
+    supplies: List.filled(@levels, Frozen.of(Supply { amounts: no_amounts(), served: 0 })),
     pieces: List.filled(@level_of.size, 0),
   }
 }
 
 // Returns what a chute for this run adds to each level.
 pub fn Ranking.gains(self, run: Run) -> List<Gain> {
-  var gains = List.filled(@levels, Gain { supply: no_supply(), fed: [] })
+  var gains = List.filled(@levels, Gain { amounts: no_amounts(), fed: [] })
   first = run.takers[0]
-  gains[@level_of[first.rank]].supply.first_call = first.amount
+  gains[@level_of[first.rank]].amounts.first_call = first.amount
   for taker in run.takers {
     if taker.amount.is_zero() { continue }
     level = @level_of[taker.rank]
     last_rank = @level_of.partition_point(other => other <= level) - 1
-    gains[level].fed.push(taker.rank)
-    edit supply = gains[level].supply
-    supply.served += 1
-    supply.packable = supply.packable.add(taker.amount)
-    supply.by_order = supply.by_order.add(taker.amount.shl(@digit_bits * (last_rank - taker.rank)))
+    digit = taker.amount.shl(@digit_bits * (last_rank - taker.rank))
+    edit gain = gains[level]
+    gain.fed.push(taker.rank)
+    gain.amounts.packable = gain.amounts.packable.add(taker.amount)
+    gain.amounts.by_order = gain.amounts.by_order.add(digit)
   }
 
   gains
@@ -78,19 +87,20 @@ pub fn Ranking.gains(self, run: Run) -> List<Gain> {
 fn with_gain(supply: Frozen<Supply>, gain: Gain, already_served: [Size]) -> Frozen<Supply> {
   if gain.fed.is_empty() { return supply }
   Frozen.of(Supply {
-    first_call: supply.first_call.add(gain.supply.first_call),
-    served: supply.served + gain.supply.served - gain.fed.count(rank => already_served.has(rank)),
-    packable: supply.packable.add(gain.supply.packable),
-    by_order: supply.by_order.add(gain.supply.by_order),
+    amounts: supply.amounts.plus(gain.amounts),
+    served: supply.served + gain.fed.count(rank => not already_served.has(rank)),
   })
 }
 
-// Returns a number that's positive if this supply is the better one, and negative if the rival is.
+// Goes through the four aims in order. Returns a number that's positive if this supply is the
+// better one, and negative if the rival is.
 fn Supply.compare(self, rival: Supply) -> Int {
-  if @first_call != rival.first_call { return @first_call.compare(rival.first_call) }
+  ours = @amounts
+  theirs = rival.amounts
+  if ours.first_call != theirs.first_call { return ours.first_call.compare(theirs.first_call) }
   if @served != rival.served { return @served - rival.served }
-  if @packable != rival.packable { return @packable.compare(rival.packable) }
-  if @by_order != rival.by_order { return @by_order.compare(rival.by_order) }
+  if ours.packable != theirs.packable { return ours.packable.compare(theirs.packable) }
+  if ours.by_order != theirs.by_order { return ours.by_order.compare(theirs.by_order) }
   0
 }
 
@@ -112,8 +122,8 @@ pub fn Score.falls_short(self, rival: Score, gains: [Gain], already_served: [Siz
 
     // This repeats the first test of `compare` for speed, since it spares building a whole Supply.
     // Without it, large trips take up to a quarter longer.
-    first_call = supply.first_call.add(gain.supply.first_call)
-    if first_call.compare(rival_supply.first_call) < 0 { return true }
+    first_call = supply.amounts.first_call.add(gain.amounts.first_call)
+    if first_call.compare(rival_supply.amounts.first_call) < 0 { return true }
 
     lead = with_gain(supply, gain, already_served).value.compare(rival_supply)
     if lead != 0 { return lead < 0 }
