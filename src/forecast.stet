@@ -1,6 +1,6 @@
 // How much of an expected catch falls in a range of weights.
 import big { Integer }
-import ./trip { ShareLine, Mix }
+import ./trip { Mix, ShareLine }
 import ./weights { Range, is_in }
 
 // An amount is a count of parts of the catch. Nothing is rounded, so equal shares are always a tie.

@@ -2,7 +2,7 @@
 import random
 import ./grader { Grader }
 import ./search
-import ./trip { ShareLine, Mix, Order, Trip }
+import ./trip { Mix, Order, ShareLine, Trip }
 import ./trip_file
 import ./weights { Band, Step }
 

@@ -1,7 +1,7 @@
 // Reads the foreman's file. README.md describes its format.
 import unicode
 import ./notation
-import ./trip { ShareLine, ChuteCount, Mix, Order, Priority, Trip, other_species }
+import ./trip { ChuteCount, Mix, Order, Priority, ShareLine, Trip, other_species }
 import ./weights { Band, Kilos, Percent, Step }
 
 // The line is none if the mistake is something that the file lacks.
